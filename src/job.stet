@@ -1,0 +1,82 @@
+// What a caller asks for, and the rules that any answer has to keep.
+
+// The limit keeps an area, and so any count of copies, inside an Int.
+pub const max_length = 1_000_000_000
+
+// Lengths are whole numbers, all in one unit that the caller chooses.
+pub type Length = Int where 0 <= it <= max_length
+pub type Side = Int where 1 <= it <= max_length
+
+pub data Dimensions { width: Side, height: Side }
+
+// The strips along the sheet's edges that stay empty.
+pub data Margins { left: Length = 0, right: Length = 0, top: Length = 0, bottom: Length = 0 }
+
+pub fn Margins.all(length: Length) -> Margins {
+  Margins { left: length, right: length, top: length, bottom: length }
+}
+
+// The least space between copies that are side by side, and between one and another below it.
+pub data Gaps { horizontal: Length = 0, vertical: Length = 0 }
+
+pub fn Gaps.both(length: Length) -> Gaps { Gaps { horizontal: length, vertical: length } }
+
+pub data Job {
+  sheet: Dimensions,
+  item: Dimensions,
+  margins: Margins = Margins {},
+  gaps: Gaps = Gaps {},
+  may_turn: Bool = true,  // Whether a copy may lie at a right angle to the item as it's given.
+}
+
+// One copy. Its top left corner is x to the right of the sheet's, and y below it.
+pub data Placement { x: Int, y: Int, width: Int, height: Int, is_turned: Bool }
+
+// The rest of this file defines the words that the claims use. None of the code calls it.
+
+// Rule 1, for one copy.
+pub spec fn Job.accepts(self, one: Placement) -> Bool {
+  has_item_size = if one.is_turned {
+    @may_turn and one.width == @item.height and one.height == @item.width
+  } else {
+    one.width == @item.width and one.height == @item.height
+  }
+
+  has_item_size
+    and @margins.left <= one.x
+    and one.x + one.width <= @sheet.width - @margins.right
+    and @margins.top <= one.y
+    and one.y + one.height <= @sheet.height - @margins.bottom
+}
+
+// Rule 2, for two copies.
+pub spec fn Gaps.separate(self, a: Placement, b: Placement) -> Bool {
+  a.x + a.width + @horizontal <= b.x
+    or b.x + b.width + @horizontal <= a.x
+    or a.y + a.height + @vertical <= b.y
+    or b.y + b.height + @vertical <= a.y
+}
+
+pub spec fn Job.allows(self, copies: [Placement]) -> Bool {
+  (every one in copies { @accepts(one) }) and every i in 0..copies.size {
+    every j in 0..i { @gaps.separate(copies[i], copies[j]) }
+  }
+}
+
+// The number of copies in a plain grid, if each has this width and height.
+pub spec fn Job.plain_grid(self, width: Side, height: Side) -> Int {
+  columns = in_line(@sheet.width - @margins.left - @margins.right, width, @gaps.horizontal)
+  rows = in_line(@sheet.height - @margins.top - @margins.bottom, height, @gaps.vertical)
+  columns * rows
+}
+
+// The first copy in a line takes up its side, and each of the others takes a gap as well.
+pub spec fn in_line(length: Int, side: Side, gap: Length) -> Int {
+  if length < side { 0 } else { 1 + (length - side) / (side + gap) }
+}
+
+// Rule 3: no plain grid that the job allows has more copies than this.
+pub spec fn Job.no_grid_beats(self, count: Int) -> Bool {
+  count >= @plain_grid(@item.width, @item.height)
+    and if @may_turn { count >= @plain_grid(@item.height, @item.width) }
+}

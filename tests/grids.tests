@@ -1,0 +1,44 @@
+import sheetfit { Gaps, Job, Margins, Placement, fit }
+import ./helpers { bare, best_grid, expect_valid, small_job }
+
+test "a gap is needed between copies, and not beside a margin" {
+  job = Job {
+    ..bare(14, 7, 4, 3),
+    margins: Margins { left: 1, right: 3, top: 4 },
+    gaps: Gaps { horizontal: 2, vertical: 9 },
+  }
+
+  expect fit(job).copies() == [
+    Placement { x: 1, y: 4, width: 4, height: 3, is_turned: false },
+    Placement { x: 7, y: 4, width: 4, height: 3, is_turned: false },
+  ]
+
+  expect fit(Job { ..job, gaps: Gaps.both(3) }).count() == 1
+}
+
+test "copies are turned only if that's allowed" {
+  job = bare(6, 10, 10, 3)
+  expect fit(job).copies().map(one => one.is_turned) == [true, true]
+  expect fit(Job { ..job, may_turn: false }).count() == 0
+}
+
+test "margins that meet or cross leave no copies" {
+  job = Job {
+    ..bare(10, 10, 1, 1),
+    margins: Margins.all(each(5, 6, 999)),
+    gaps: Gaps.both(each(0, 7)),
+  }
+
+  expect fit(job).blocks.is_empty()
+}
+
+test "the largest count fits in an Int" {
+  expect fit(bare(1_000_000_000, 1_000_000_000, 1, 1)).count() == 1_000_000_000_000_000_000
+}
+
+test "a pattern is valid, and no plain grid beats it" (seed: u64) {
+  job = small_job(seed)
+  pattern = fit(job)
+  expect_valid(job, pattern)
+  expect pattern.count() >= best_grid(job)
+}
