@@ -4,7 +4,9 @@
 pub module
 
 import ./src/job
-import ./src/pattern
+import ./src/pattern { fill, keep_better, plain_grid }
+import ./src/tiles { room_of, tiles_of }
+import ./src/two_grids { two_grids }
 
 pub type Length = job.Length
 pub type Side = job.Side
@@ -20,5 +22,7 @@ pub fn fit(job: Job) -> Pattern {
   claim result.job == job
   claim job.no_grid_beats(result.size())
 
-  pattern.plain_grid(job)
+  var best = plain_grid(job)
+  keep_better(edit best, fill(job, two_grids(room_of(job), tiles_of(job))))
+  best
 }

@@ -1,5 +1,6 @@
 // A pattern is a list of plain grids, so it stays small however many copies it has.
 
+import ./division { Division }
 import ./job { Job, Placement }
 import ./tiles { Rect, room_of, tile_of, tiles_of }
 
@@ -36,6 +37,37 @@ pub fn plain_grid(job: Job) -> Pattern {
   proof tiles.grids_agree(job, true)
   block = grid_in(job, room_of(job))
   Pattern { job, blocks: if block.count() > 0 { [block] } else { [] } }
+}
+
+// Fills each region with its best plain grid.
+pub fn fill(job: Job, division: Division) -> Pattern {
+  proved require division.room == room_of(job)
+  claim result.job == job
+
+  var blocks = List<Block>()
+  for at, region in division.regions {
+    invariant every block in blocks { block.is_in(job, room_of(job)) }
+    invariant every i in 0..blocks.size {
+      every j in 0..i { blocks[i].avoids(job, blocks[j]) }
+    }
+
+    invariant every block in blocks {
+      every later in at..division.regions.size { block.is_outside(job, division.regions[later]) }
+    }
+
+    block = grid_in(job, region)
+    if block.count() > 0 { blocks.push(block) }
+  }
+
+  Pattern { job, blocks }
+}
+
+// Takes the other pattern only if it has more copies, so a tie keeps the one that was found first.
+pub fn keep_better(edit best: Pattern, take other: Pattern) {
+  claim best.job == old best.job or best.job == old other.job
+  claim best.size() >= (old best).size()
+
+  if other.count() > best.count() { best = other }
 }
 
 // The best plain grid that fits in a region, in its top left corner.
@@ -122,6 +154,13 @@ spec fn Block.is_in(self, job: Job, region: Rect) -> Bool {
     and @right(job) <= region.x + region.width
     and region.y <= @y
     and @bottom(job) <= region.y + region.height
+}
+
+spec fn Block.is_outside(self, job: Job, region: Rect) -> Bool {
+  @right(job) <= region.x
+    or region.x + region.width <= @x
+    or @bottom(job) <= region.y
+    or region.y + region.height <= @y
 }
 
 spec fn Block.avoids(self, job: Job, other: Block) -> Bool {

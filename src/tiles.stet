@@ -59,6 +59,27 @@ pub fn Tiles.grid_count(self, width: Span, height: Span) -> Int {
   max(@first.grid_count(width, height), @second.grid_count(width, height))
 }
 
+pub spec fn Rect.contains(self, inner: Rect) -> Bool {
+  @x <= inner.x
+    and inner.x + inner.width <= @x + @width
+    and @y <= inner.y
+    and inner.y + inner.height <= @y + @height
+}
+
+pub spec fn Rect.avoids(self, other: Rect) -> Bool {
+  @x + @width <= other.x
+    or other.x + other.width <= @x
+    or @y + @height <= other.y
+    or other.y + other.height <= @y
+}
+
+// Whether the regions are all inside this rectangle, and none overlaps another.
+pub spec fn Rect.is_divided_into(self, regions: [Rect]) -> Bool {
+  (every region in regions { @contains(region) }) and every i in 0..regions.size {
+    every j in 0..i { regions[i].avoids(regions[j]) }
+  }
+}
+
 // A grid of tiles in the room has as many copies as the plain grid that the job's rules describe.
 pub proof fn grids_agree(job: Job, is_turned: Bool) {
   spec width = if is_turned { job.item.height } else { job.item.width }

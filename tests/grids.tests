@@ -42,3 +42,12 @@ test "a pattern is valid, and no plain grid beats it" (seed: u64) {
   expect_valid(job, pattern)
   expect pattern.count() >= best_grid(job)
 }
+
+test "turned copies use the strip that a grid leaves" {
+  job = each(bare(7, 6, 3, 2), bare(6, 7, 3, 2), bare(6, 7, 2, 3))
+  expect best_grid(job) == 6 and fit(job).count() == 7
+}
+
+test "a plain grid is preferred to a mixed pattern with the same count" {
+  expect fit(bare(12, 6, 3, 2)).blocks.size == 1
+}

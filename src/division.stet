@@ -1,0 +1,41 @@
+// Cuts the room into regions, each of which will hold a plain grid. The regions are proved never to
+// overlap, whichever cuts are made, so a search can choose cuts without any proof of its own.
+
+import ./tiles { Rect, Span }
+
+// Each distance is from the top left corner of the region that's cut.
+pub type Cut = vertical(Span) | horizontal(Span)
+
+pub type Division { pub readonly room: Rect, pub readonly regions: List<Rect> }
+  claim @room.is_divided_into(@regions)
+
+pub fn Division.new(room: Rect) -> Division {
+  claim result.room == room and result.regions == [room]
+
+  Division { room, regions: [room] }
+}
+
+// Replaces a region with its first piece, and adds the other pieces at the end of the list.
+pub fn Division.cut(edit self, at: Size, cut: Cut) {
+  claim @room == old @room
+
+  pieces = pieces_of(@regions[at], cut)
+  @regions[at] = pieces[0]
+  @regions.extend(pieces[1..])
+}
+
+fn pieces_of(whole: Rect, cut: Cut) -> List<Rect> {
+  claim whole.is_divided_into(result)
+
+  (width, height) = (whole.width, whole.height)
+  match cut {
+    :vertical(x) => [piece(whole, 0, x, 0, height), piece(whole, x, width, 0, height)]
+    :horizontal(y) => [piece(whole, 0, width, 0, y), piece(whole, 0, width, y, height)]
+  }
+}
+
+fn piece(whole: Rect, left: Span, right: Span, top: Span, bottom: Span) -> Rect {
+  require left <= right <= whole.width, top <= bottom <= whole.height
+
+  Rect { x: whole.x + left, y: whole.y + top, width: right - left, height: bottom - top }
+}
