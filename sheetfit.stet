@@ -3,10 +3,9 @@
 
 pub module
 
+import ./src/answer
 import ./src/job
-import ./src/pattern { fill, keep_better, plain_grid }
-import ./src/tiles { room_of, tiles_of }
-import ./src/two_grids { two_grids }
+import ./src/pattern
 
 pub type Length = job.Length
 pub type Side = job.Side
@@ -17,12 +16,17 @@ pub type Job = job.Job
 pub type Placement = job.Placement
 pub type Block = pattern.Block
 pub type Pattern = pattern.Pattern
+pub type Answer = answer.Answer
 
-pub fn fit(job: Job) -> Pattern {
-  claim result.job == job
-  claim job.no_grid_beats(result.size())
+pub type Steps = Int where it >= 0
 
-  var best = plain_grid(job)
-  keep_better(edit best, fill(job, two_grids(room_of(job), tiles_of(job))))
-  best
+pub const default_budget = 200_000_000
+
+// Returns the best pattern that it finds within the budget.
+pub fn fit(job: Job, budget: Steps = default_budget) -> Answer {
+  claim result.pattern.job == job
+  claim job.no_grid_beats(result.pattern.size())
+  claim 0 <= result.steps <= budget
+
+  answer.solve(job, budget)
 }

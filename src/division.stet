@@ -15,6 +15,13 @@ pub fn Division.new(room: Rect) -> Division {
   Division { room, regions: [room] }
 }
 
+// Gives up whatever lies outside the given size, at a region's right and bottom.
+pub fn Division.trim(edit self, at: Size, width: Span, height: Span) {
+  claim @room == old @room
+
+  @regions[at] = piece(@regions[at], 0, width, 0, height)
+}
+
 // Replaces a region with its first piece, and adds the other pieces at the end of the list.
 pub fn Division.cut(edit self, at: Size, cut: Cut) {
   claim @room == old @room

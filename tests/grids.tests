@@ -8,18 +8,18 @@ test "a gap is needed between copies, and not beside a margin" {
     gaps: Gaps { horizontal: 2, vertical: 9 },
   }
 
-  expect fit(job).copies() == [
+  expect fit(job).pattern.copies() == [
     Placement { x: 1, y: 4, width: 4, height: 3, is_turned: false },
     Placement { x: 7, y: 4, width: 4, height: 3, is_turned: false },
   ]
 
-  expect fit(Job { ..job, gaps: Gaps.both(3) }).count() == 1
+  expect fit(Job { ..job, gaps: Gaps.both(3) }).pattern.count() == 1
 }
 
 test "copies are turned only if that's allowed" {
   job = bare(6, 10, 10, 3)
-  expect fit(job).copies().map(one => one.is_turned) == [true, true]
-  expect fit(Job { ..job, may_turn: false }).count() == 0
+  expect fit(job).pattern.copies().map(one => one.is_turned) == [true, true]
+  expect fit(Job { ..job, may_turn: false }).pattern.count() == 0
 }
 
 test "margins that meet or cross leave no copies" {
@@ -29,25 +29,25 @@ test "margins that meet or cross leave no copies" {
     gaps: Gaps.both(each(0, 7)),
   }
 
-  expect fit(job).blocks.is_empty()
+  expect fit(job).pattern.blocks.is_empty()
 }
 
 test "the largest count fits in an Int" {
-  expect fit(bare(1_000_000_000, 1_000_000_000, 1, 1)).count() == 1_000_000_000_000_000_000
+  expect fit(bare(1_000_000_000, 1_000_000_000, 1, 1)).pattern.count() == 1_000_000_000_000_000_000
 }
 
 test "a pattern is valid, and no plain grid beats it" (seed: u64) {
   job = small_job(seed)
-  pattern = fit(job)
+  pattern = fit(job).pattern
   expect_valid(job, pattern)
   expect pattern.count() >= best_grid(job)
 }
 
 test "turned copies use the strip that a grid leaves" {
   job = each(bare(7, 6, 3, 2), bare(6, 7, 3, 2), bare(6, 7, 2, 3))
-  expect best_grid(job) == 6 and fit(job).count() == 7
+  expect best_grid(job) == 6 and fit(job).pattern.count() == 7
 }
 
 test "a plain grid is preferred to a mixed pattern with the same count" {
-  expect fit(bare(12, 6, 3, 2)).blocks.size == 1
+  expect fit(bare(12, 6, 3, 2)).pattern.blocks.size == 1
 }

@@ -1,0 +1,18 @@
+type Small = Int where 1 <= it <= 20
+
+test "the sums are those that the two sides can reach" (length: u8, a: Small, b: Small) {
+  var reached: List<Span> = [0], budget = Budget(1_000_000)
+  for at in 1..=Int(length) {
+    if reached.any(sum => sum + a == at or sum + b == at) { reached.push(at) }
+  }
+
+  expect sums_up_to(length, a, b, edit budget) == reached
+}
+
+test "a sum is left out if a later one leaves the same room beyond it" {
+  var budget = Budget(1_000_000)
+  expect sums_up_to(23, 7, 5, edit budget) == [0, 5, 7, 10, 12, 14, 15, 17, 19, 20, 21, 22]
+  axis = Axis(23, 7, 5, edit budget)
+  expect axis.positions == [0, 5, 7, 10, 12, 15, 17, 22]
+  expect axis.rests[5] == [5, 3, 2, 1, 0, 0]
+}

@@ -1,0 +1,31 @@
+// Counts the search's work. Each piece of work is paid for before it's done.
+
+pub type Budget { pub readonly limit: Int, pub readonly spent: Int }
+  claim 0 <= @spent <= @limit
+
+pub data OutOfSteps {}
+
+pub fn Budget.new(limit: Int) -> Budget {
+  require limit >= 0
+  claim result.limit == limit and result.spent == 0
+
+  Budget { limit, spent: 0 }
+}
+
+pub fn Budget.spend(edit self, steps: Int) fails OutOfSteps {
+  require steps >= 0
+  claim @limit == old @limit
+  claim fails == (old @spent + steps > @limit)
+  claim @spent == old @spent + if succeeds { steps } else { 0 }
+
+  if steps > @limit - @spent { fail OutOfSteps {} }
+  @spent += steps
+}
+
+// Memory costs a step for each byte, so a budget also limits how much a search allocates.
+pub fn Budget.spend_on_memory(edit self, items: Int, bytes_each: Int) fails OutOfSteps {
+  claim @limit == old @limit
+
+  // No budget covers a cost that's too large for an Int.
+  @spend(items.checked_mul(bytes_each) else fail OutOfSteps {})
+}

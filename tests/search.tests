@@ -1,0 +1,29 @@
+import sheetfit { fit }
+import ./helpers { bare, best_grid, expect_valid, small_job }
+import ./model { best_by_cuts }
+
+test "the search finds as many copies as trying every cut does" (seed: u64) {
+  job = small_job(seed)
+  answer = fit(job)
+  expect not answer.ran_out and answer.pattern.count() == best_by_cuts(job)
+}
+
+test "splits within splits beat two grids" {
+  job = bare(12, 11, 5, 2)
+  expect fit(job, budget: 0).pattern.count() == 12 and fit(job).pattern.count() == 13
+}
+
+test "a search that's cut short keeps the rules and its budget" (seed: u64, share: u8) {
+  job = small_job(seed)
+  whole = fit(job)
+  budget = whole.steps * Int(share) / 255
+  answer = fit(job, budget)
+  expect_valid(job, answer.pattern)
+  expect answer.steps <= budget and answer.ran_out == (budget < whole.steps)
+  expect best_grid(job) <= answer.pattern.count() <= whole.pattern.count()
+}
+
+test "a sheet that's too large to search still gets an answer" {
+  answer = fit(bare(999_999_999, 999_999_998, 1009, 701))
+  expect answer.ran_out and answer.pattern.blocks.size == 2
+}
