@@ -4,7 +4,17 @@
 import ./tiles { Rect, Span }
 
 // Each distance is from the top left corner of the region that's cut.
-pub type Cut = vertical(Span) | horizontal(Span)
+pub type Cut = vertical(Span) | horizontal(Span) | pinwheel(Hub)
+
+// The middle piece of a pinwheel. Each of its edges runs on to one side of the region.
+//
+//             left  right
+//          +----------+----+
+//      top +----+-----+    |
+//          |    | hub |    |
+//   bottom |    +-----+----+
+//          +----+----------+
+pub data Hub { left: Span, right: Span, top: Span, bottom: Span }
 
 pub type Division { pub readonly room: Rect, pub readonly regions: List<Rect> }
   claim @room.is_divided_into(@regions)
@@ -38,6 +48,13 @@ fn pieces_of(whole: Rect, cut: Cut) -> List<Rect> {
   match cut {
     :vertical(x) => [piece(whole, 0, x, 0, height), piece(whole, x, width, 0, height)]
     :horizontal(y) => [piece(whole, 0, width, 0, y), piece(whole, 0, width, y, height)]
+    :pinwheel(hub) => [
+      piece(whole, 0, hub.right, 0, hub.top),
+      piece(whole, hub.right, width, 0, hub.bottom),
+      piece(whole, hub.left, width, hub.bottom, height),
+      piece(whole, 0, hub.left, hub.top, height),
+      piece(whole, hub.left, hub.right, hub.top, hub.bottom),
+    ]
   }
 }
 

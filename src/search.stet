@@ -4,10 +4,14 @@
 
 import ./axis { Axis }
 import ./budget { Budget }
-import ./division { Cut, Division }
+import ./division { Cut, Division, Hub }
 import ./tiles { Rect, Tiles }
 
-const bytes_per_piece = 32
+const bytes_per_piece = 56
+
+// How large a pinwheel_effort the second sweep goes up to, and the factor for each later one.
+const first_reach = 4096
+const reach_growth = 4
 
 // A piece is named by two indexes: i for its width among xs, and j for its height among ys.
 pub type Table {
@@ -29,13 +33,31 @@ pub fn Table.new(room: Rect, tiles: Tiles, edit budget: Budget) -> Table {
   Table { xs, ys, counts, cuts }
 }
 
+// Pinwheels cost far more than splits, so the table is swept several times, and each sweep tries
+// them in larger pieces. Every sweep ends with the whole room, which gains from it at once.
 pub fn Table.improve(edit self, edit budget: Budget) {
   claim budget.limit == old budget.limit
 
-  for i in 1..@xs.positions.size {
-    for j in 1..@ys.positions.size { @try_splits(i, j, edit budget) }
+  (last_i, last_j) = (@xs.positions.size - 1, @ys.positions.size - 1)
+  var settled = 0, reach = 0
+  loop {
+    for i in 1..=last_i {
+      for j in 1..=last_j {
+        effort = pinwheel_effort(i, j)
+        if effort <= settled { continue }
+        @try_splits(i, j, edit budget)
+        if effort <= reach or (i == last_i and j == last_j) { @try_pinwheels(i, j, edit budget) }
+      }
+    }
+
+    if reach >= pinwheel_effort(last_i, last_j) { return }
+    (settled, reach) = (reach, max(reach * reach_growth, first_reach))
   }
 }
+
+// This is smaller for every part of a piece. So once a sweep has tried pinwheels in a piece, its
+// parts are all settled, and so is it.
+fn pinwheel_effort(i: Size, j: Size) -> Int { i * i * j }
 
 // A split past the middle would only swap the two pieces of an earlier one.
 fn Table.try_splits(edit self, i: Size, j: Size, edit budget: Budget) {
@@ -56,6 +78,78 @@ fn Table.try_splits(edit self, i: Size, j: Size, edit budget: Budget) {
   }
 
   if best_cut is not none { (@counts[i][j], @cuts[i][j]) = (best, best_cut) }
+}
+
+// A height for one edge of a hub, and the copies in the two pieces that depend on it.
+data Edge { y: Size, count: Int }
+
+// A pinwheel's mirror image or half turn holds as many copies, so this only tries those that wind
+// one way, and whose hub is no nearer to the right side than to the left.
+fn Table.try_pinwheels(edit self, i: Size, j: Size, edit budget: Budget) {
+  claim budget.limit == old budget.limit
+
+  var tops = List<Edge>()
+  for left in 1..i {
+    for right in left + 1..Int(@xs.rests[i][left]) + 1 {
+      if @better_pinwheel(i, j, left, right, edit tops, edit budget) is some((count, hub)) {
+        (@counts[i][j], @cuts[i][j]) = (count, :pinwheel(hub))
+      }
+    }
+  }
+}
+
+// Returns the best pinwheel whose hub has these two sides, if it beats the piece's count.
+//
+// Two of the outer pieces depend only on the hub's top, and the other two only on its bottom. A
+// smaller hub never holds more, so an edge is only worth moving inward if its two pieces gain by
+// it. That leaves just a few tops and bottoms to pair up.
+fn Table.better_pinwheel(
+  self,
+  i: Size,
+  j: Size,
+  left: Size,
+  right: Size,
+  edit tops: List<Edge>,  // Scratch space, which saves an allocation for each call.
+  edit budget: Budget,
+) -> (Int, Hub)? {
+  claim budget.limit == old budget.limit
+
+  budget.spend(2 * j)
+  (across, below) = (@xs.rests[i], @ys.rests[j])
+  (top_left, top_right) = (@counts[right], @counts[across[right]])
+  (bottom_left, bottom_right) = (@counts[left], @counts[across[left]])
+  middle = @counts[@xs.rests[right][left]]
+
+  tops.clear()
+  var most = -1
+  for y in 0..j {
+    count = top_left[y] + bottom_left[below[y]]
+    if count <= most { continue }
+    most = count
+    tops.push(Edge { y, count })
+  }
+
+  var best = @counts[i][j], best_hub: Hub? = none
+  most = -1
+  for y in reverse 1..j + 1 {
+    outer = top_right[y] + bottom_right[below[y]]
+    if outer <= most { continue }
+    most = outer
+    budget.spend(tops.size)
+    above = @ys.rests[y]
+    for top in tops {
+      if top.y >= y { break }
+      count = top.count + outer + middle[above[top.y]]
+      if count > best { (best, best_hub) = (count, @hub_at(left, right, top.y, y)) }
+    }
+  }
+
+  (best, try best_hub)
+}
+
+fn Table.hub_at(self, left: Size, right: Size, top: Size, bottom: Size) -> Hub {
+  (xs, ys) = (@xs.positions, @ys.positions)
+  Hub { left: xs[left], right: xs[right], top: ys[top], bottom: ys[bottom] }
 }
 
 // Cuts the room as the table says, until only plain grids are left.

@@ -2,13 +2,18 @@
 
 import sheetfit { Job }
 
-// The most copies that straight splits can give.
+// The most copies that straight splits and pinwheels can give.
 pub fn best_by_cuts(job: Job) -> Int {
   // Each piece includes a gap at its right and at its bottom.
   (across, down) = (job.gaps.horizontal, job.gaps.vertical)
   width = job.sheet.width - job.margins.left - job.margins.right + across
   height = job.sheet.height - job.margins.top - job.margins.bottom + down
   if width <= 0 or height <= 0 { return 0 }
+
+  least_area = min(
+    (job.item.width + across) * (job.item.height + down),
+    (job.item.height + across) * (job.item.width + down),
+  )
 
   var best = List.filled(width + 1, List.filled(height + 1, 0))
   for w in 1..=width {
@@ -18,9 +23,28 @@ pub fn best_by_cuts(job: Job) -> Int {
       var count = Int(fits or (job.may_turn and fits_turned))
       for x in 1..w { count = max(count, best[x][h] + best[w - x][h]) }
       for y in 1..h { count = max(count, best[w][y] + best[w][h - y]) }
+
+      // This only saves time, where there's no area left for another copy.
+      if (count + 1) * least_area <= w * h { count = max(count, best_pinwheel(best, w, h)) }
       best[w][h] = count
     }
   }
 
   best[width][height]
+}
+
+fn best_pinwheel(best: [List<Int>], w: Int, h: Int) -> Int {
+  var most = 0
+  for x1 in 1..w {
+    for x2 in x1 + 1..w {
+      for y1 in 1..h {
+        for y2 in y1 + 1..h {
+          outer = best[x1][y2] + best[w - x1][y1] + best[w - x2][h - y1] + best[x2][h - y2]
+          most = max(most, outer + best[x2 - x1][y2 - y1])
+        }
+      }
+    }
+  }
+
+  most
 }

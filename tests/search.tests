@@ -27,3 +27,25 @@ test "a sheet that's too large to search still gets an answer" {
   answer = fit(bare(999_999_999, 999_999_998, 1009, 701))
   expect answer.ran_out and answer.pattern.blocks.size == 2
 }
+
+test "four copies wind around a hole" {
+  expect fit(bare(5, 5, 3, 2)).pattern.copies().map(one => (one.x, one.y, one.is_turned))
+    == [(0, 0, false), (3, 0, true), (2, 3, false), (0, 2, true)]
+}
+
+// These are the counts in the papers on pallet loading.
+test "well-known pallets get their well-known counts" {
+  (job, count) = each(
+    (bare(22, 16, 5, 3), 23),
+    (bare(86, 82, 15, 11), 42),
+    (bare(57, 44, 12, 5), 41),
+    (bare(87, 47, 7, 6), 97),
+    (bare(153, 100, 24, 7), 90),
+    (bare(127, 85, 9, 8), 149),
+    (bare(300, 200, 21, 19), 149),
+  )
+
+  pattern = fit(job).pattern
+  expect_valid(job, pattern)
+  expect pattern.count() == count
+}
