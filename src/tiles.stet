@@ -54,6 +54,13 @@ pub fn Tiles.best_for(self, width: Span, height: Span) -> Tile {
   }
 }
 
+// Leaves out a tile that's too large for the given size.
+pub fn Tiles.that_fit(self, width: Span, height: Span) -> Tiles {
+  if @first.width > width or @first.height > height { return Tiles { ..self, first: @second } }
+  if @second.width > width or @second.height > height { return Tiles { ..self, second: @first } }
+  self
+}
+
 // The number of tiles in the better plain grid.
 pub fn Tiles.grid_count(self, width: Span, height: Span) -> Int {
   max(@first.grid_count(width, height), @second.grid_count(width, height))

@@ -1,0 +1,123 @@
+// An upper bound on the number of tiles in a rectangle, which holds for any arrangement.
+//
+// Pick new lengths a and b for the item's sides, and give the rectangle the greatest width and
+// height that a line of tiles could then take up. Any packing can be moved into that rectangle, so
+// Barnes's bound on it applies. That removes the slack that no sum of sides can use, and makes both
+// tiles the same shape even if the gaps differ.
+
+part proofs/bound
+
+import ./mix { Part, best_mix, mix_is_within, no_mix_beats }
+import ./stripes { Box, have_sides, is_packing, most_pieces }
+import ./tiles { Pitch, Span, Tiles }
+
+// The new lengths for the first tile's width and height.
+pub data Scale { a: Pitch, b: Pitch }
+
+// Every scale gives a true bound, so the choice of them only affects how tight it is.
+pub fn upper_bound(width: Span, height: Span, tiles: Tiles, scales: [Scale]) -> Int {
+  claim every boxes: List<Box> {
+    if are_tiles_in(boxes, width, height, tiles) { boxes.size <= result }
+  }
+
+  usable = tiles.that_fit(width, height)
+  prove every boxes: List<Box> {
+    if are_tiles_in(boxes, width, height, tiles) { are_tiles_in(boxes, width, height, usable) }
+  }
+
+  var bound = bound_at(width, height, usable, Scale { a: 1, b: 1 })
+    else panic("a line has no more tiles than its length")
+
+  for scale in scales {
+    invariant every boxes: List<Box> {
+      if are_tiles_in(boxes, width, height, usable) { boxes.size <= bound }
+    }
+
+    if bound_at(width, height, usable, scale) is some(other) { bound = min(bound, other) }
+  }
+
+  bound
+}
+
+// Returns none if the new rectangle would be too large to count in.
+fn bound_at(width: Span, height: Span, tiles: Tiles, scale: Scale) -> Int? {
+  claim if result is some(bound) {
+    every boxes: List<Box> {
+      if are_tiles_in(boxes, width, height, tiles) { boxes.size <= bound }
+    }
+  }
+
+  across = Line {
+    first: Part { length: tiles.first.width, worth: scale.a },
+    second: Part { length: tiles.second.width, worth: scale.b },
+  }
+
+  down = Line {
+    first: Part { length: tiles.first.height, worth: scale.b },
+    second: Part { length: tiles.second.height, worth: scale.a },
+  }
+
+  new_width = try across.rescale(width)
+  new_height = try down.rescale(height)
+  bound = most_pieces(new_width, new_height, scale.a, scale.b)
+  prove every boxes: List<Box> {
+    if are_tiles_in(boxes, width, height, tiles) { boxes.size <= bound }
+  } by {
+    moving_keeps_packing(boxes, width, height, across, down)
+    spec moved = boxes.map(box => moved_box(box, across, down))
+    prove is_packing(moved, new_width, new_height) and have_sides(moved, scale.a, scale.b)
+  }
+
+  bound
+}
+
+// The two tiles' lengths in one direction. Each is worth its new length.
+data Line { first: Part, second: Part }
+
+fn Line.rescale(self, length: Span) -> Span? {
+  claim if result is some(new_length) { new_length >= @moved(length) }
+
+  worth = best_mix(length, @first, @second).worth
+  proof moved_is_a_mix(self, length, worth, length, 0, 0)
+  Span.of(worth)
+}
+
+pub spec fn are_tiles_in(boxes: [Box], width: Int, height: Int, tiles: Tiles) -> Bool {
+  is_packing(boxes, width, height) and every box in boxes {
+    box.has_size(tiles.first.width, tiles.first.height)
+      or box.has_size(tiles.second.width, tiles.second.height)
+  }
+}
+
+// The scales to try: ratios of small numbers that close in on the ratio of the tiles' lengths.
+// They're often tighter than the true lengths, since they allow the same lines with less slack.
+pub fn scales_for(tiles: Tiles) -> List<Scale> {
+  var scales = List<Scale>()
+  add_ratios(edit scales, tiles.first.width, tiles.second.width)
+  add_ratios(edit scales, tiles.second.height, tiles.first.height)
+  scales
+}
+
+// A ratio such as a million to one has a million steps in one run, and few of them help.
+const steps_tried_per_run = 16
+
+// Walks down the Stern-Brocot tree to a / b, with a run of steps for each term of its continued
+// fraction.
+fn add_ratios(edit scales: List<Scale>, a: Pitch, b: Pitch) {
+  var dividend: Int = a, divisor: Int = b, before = (0, 1), last = (1, 0)
+  while divisor > 0 {
+    run = dividend / divisor
+    for step in steps_to_try(run) {
+      _ = scales.push_unique(Scale { a: before.0 + step * last.0, b: before.1 + step * last.1 })
+    }
+
+    (before, last) = (last, (before.0 + run * last.0, before.1 + run * last.1))
+    (dividend, divisor) = (divisor, dividend % divisor)
+  }
+}
+
+fn steps_to_try(run: Int) -> List<Int> {
+  var steps = List.filled_by(min(run, steps_tried_per_run), at => at + 1)
+  if run > steps_tried_per_run { steps.push(run) }
+  steps
+}
