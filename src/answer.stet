@@ -1,5 +1,6 @@
 // Runs the stages of the search in order, and keeps the best pattern.
 
+import ./bound { job_bound }
 import ./budget { Budget, OutOfSteps }
 import ./job { Job }
 import ./pattern { Pattern, fill, keep_better, plain_grid }
@@ -8,20 +9,41 @@ import ./tiles { room_of, tiles_of }
 import ./two_grids { two_grids }
 
 pub type Answer {
-  pub readonly pattern: Pattern,
-  pub readonly steps: Int,     // How much of the budget was used.
-  pub readonly ran_out: Bool,  // If this is false, a larger budget wouldn't find more copies.
+  pub readonly pattern: Pattern,  // The best that was found.
+  pub readonly upper_bound: Int,  // No arrangement of any kind has more copies.
+  pub readonly steps: Int,        // How much of the budget was used.
+  pub readonly ran_out: Bool,     // If this is false, a larger budget wouldn't find more copies.
+}
+  claim @pattern.job.no_grid_beats(@pattern.size())
+  claim @pattern.job.nothing_beats(@upper_bound)
+
+// The most copies by which any other arrangement could beat the pattern.
+pub fn Answer.shortfall(self) -> Size {
+  claim @pattern.size() + result == @upper_bound
+
+  @upper_bound - @pattern.count()
+}
+
+// If this is false, the pattern may still be the best there is, but that isn't proven.
+pub fn Answer.is_optimal(self) -> Bool {
+  claim result == (@pattern.size() == @upper_bound)
+  claim if result { @pattern.job.nothing_beats(@pattern.size()) }
+
+  @shortfall() == 0
 }
 
 pub fn solve(job: Job, limit: Int) -> Answer {
   claim result.pattern.job == job
-  claim job.no_grid_beats(result.pattern.size())
   claim 0 <= result.steps <= limit
 
+  upper_bound = job_bound(job)
   var best = plain_grid(job), budget = Budget(limit), ran_out = false
   keep_better(edit best, fill(job, two_grids(room_of(job), tiles_of(job))))
-  search(edit best, edit budget) catch OutOfSteps(_) { ran_out = true }
-  Answer { pattern: best, steps: budget.spent, ran_out }
+  if best.count() < upper_bound {
+    search(edit best, edit budget) catch OutOfSteps(_) { ran_out = best.count() < upper_bound }
+  }
+
+  Answer { pattern: best, upper_bound, steps: budget.spent, ran_out }
 }
 
 // What was found before the budget ran out is still kept.

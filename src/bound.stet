@@ -7,12 +7,27 @@
 
 part proofs/bound
 
+import ./job { Job, Placement }
 import ./mix { Part, best_mix, mix_is_within, no_mix_beats }
 import ./stripes { Box, have_sides, is_packing, most_pieces }
-import ./tiles { Pitch, Span, Tiles }
+import ./tiles { Pitch, Span, Tiles, room_of, tiles_of }
 
 // The new lengths for the first tile's width and height.
 pub data Scale { a: Pitch, b: Pitch }
+
+pub fn job_bound(job: Job) -> Int {
+  claim job.nothing_beats(result)
+
+  (room, tiles) = (room_of(job), tiles_of(job))
+  bound = upper_bound(room.width, room.height, tiles, scales_for(tiles))
+  prove every copies: List<Placement> {
+    if job.allows(copies) { copies.size <= bound }
+  } by {
+    copies_are_tiles(job, copies)
+  }
+
+  bound
+}
 
 // Every scale gives a true bound, so the choice of them only affects how tight it is.
 pub fn upper_bound(width: Span, height: Span, tiles: Tiles, scales: [Scale]) -> Int {

@@ -63,6 +63,13 @@ pub spec fn Job.allows(self, copies: [Placement]) -> Bool {
   }
 }
 
+// Rule 4: no arrangement that the job allows has more copies than this.
+pub spec fn Job.nothing_beats(self, count: Int) -> Bool {
+  every copies: List<Placement> {
+    if @allows(copies) { copies.size <= count }
+  }
+}
+
 // The number of copies in a plain grid, if each has this width and height.
 pub spec fn Job.plain_grid(self, width: Side, height: Side) -> Int {
   columns = in_line(@sheet.width - @margins.left - @margins.right, width, @gaps.horizontal)

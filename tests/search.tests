@@ -19,7 +19,8 @@ test "a search that's cut short keeps the rules and its budget" (seed: u64, shar
   budget = whole.steps * Int(share) / 255
   answer = fit(job, budget)
   expect_valid(job, answer.pattern)
-  expect answer.steps <= budget and answer.ran_out == (budget < whole.steps)
+  expect answer.steps <= budget and answer.upper_bound == whole.upper_bound
+  expect answer.ran_out == (budget < whole.steps and not answer.is_optimal())
   expect best_grid(job) <= answer.pattern.count() <= whole.pattern.count()
 }
 

@@ -1,6 +1,29 @@
-// Why a packing can be moved into the rescaled rectangle.
+// Why a job's copies make a packing of tiles, and why that can be moved into the rescaled
+// rectangle.
 
 part of bound
+
+spec fn tile_around(job: Job, one: Placement) -> Box {
+  (left, top) = (one.x - job.margins.left, one.y - job.margins.top)
+  Box {
+    left,
+    right: left + one.width + job.gaps.horizontal,
+    top,
+    bottom: top + one.height + job.gaps.vertical,
+  }
+}
+
+proof fn copies_are_tiles(job: Job, copies: [Placement]) {
+  require job.allows(copies)
+
+  spec room = room_of(job)
+  claim are_tiles_in(
+    copies.map(one => tile_around(job, one)),
+    room.width,
+    room.height,
+    tiles_of(job),
+  )
+}
 
 // Where a position moves to: the most that a line of tiles up to it can be worth.
 spec fn Line.moved(self, at: Int) -> Int {

@@ -1,0 +1,47 @@
+import sheetfit { Gaps, Job, Margins, fit }
+import ./helpers { bare, best_grid, small_job }
+
+test "a pattern that meets the bound is optimal" {
+  answer = fit(bare(22, 16, 5, 3))
+  expect answer.upper_bound == 23 and answer.shortfall() == 0 and answer.is_optimal()
+}
+
+// Lins, Lins and Morabito fit 53 here, with L-shaped pieces that no pinwheel can make.
+test "a pattern that another kind of arrangement beats isn't called optimal" {
+  answer = fit(bare(43, 26, 7, 3))
+  expect answer.pattern.count() == 52 and answer.upper_bound == 53
+  expect answer.shortfall() == 1 and not answer.is_optimal() and not answer.ran_out
+}
+
+test "a grid is optimal if copies can't be turned" (seed: u64) {
+  job = Job { ..small_job(seed), may_turn: false }
+  answer = fit(job)
+  expect answer.is_optimal() and answer.upper_bound == best_grid(job) and answer.steps == 0
+}
+
+test "an empty pattern is optimal if nothing fits" {
+  job = each(bare(9, 9, 10, 1), Job {
+    ..bare(9, 9, 2, 1),
+    margins: Margins.all(5),
+    gaps: Gaps.both(3),
+  })
+
+  answer = fit(job)
+  expect answer.upper_bound == 0 and answer.is_optimal()
+}
+
+test "the bound is never looser than the area" (seed: u64) {
+  job = small_job(seed)
+  (across, down) = (job.gaps.horizontal, job.gaps.vertical)
+  area = (job.sheet.width + across) * (job.sheet.height + down)
+  upright = (job.item.width + across) * (job.item.height + down)
+  turned = (job.item.height + across) * (job.item.width + down)
+  expect fit(job, budget: 0).upper_bound <= area / min(upright, turned)
+}
+
+test "nearly every small job is proven optimal" {
+  expect List
+      .filled_by(1000, seed => fit(small_job(u64(seed))))
+      .count(answer => answer.is_optimal())
+    >= 980
+}
