@@ -40,20 +40,22 @@ pub fn solve(job: Job, limit: Int) -> Answer {
   var best = plain_grid(job), budget = Budget(limit), ran_out = false
   keep_better(edit best, fill(job, two_grids(room_of(job), tiles_of(job))))
   if best.count() < upper_bound {
-    search(edit best, edit budget) catch OutOfSteps(_) { ran_out = best.count() < upper_bound }
+    search(edit best, upper_bound, edit budget) catch OutOfSteps(_) {
+      ran_out = best.count() < upper_bound
+    }
   }
 
   Answer { pattern: best, upper_bound, steps: budget.spent, ran_out }
 }
 
 // What was found before the budget ran out is still kept.
-fn search(edit best: Pattern, edit budget: Budget) {
+fn search(edit best: Pattern, upper_bound: Int, edit budget: Budget) {
   claim best.job == old best.job and best.size() >= (old best).size()
   claim budget.limit == old budget.limit
 
   job = best.job
   var table = Table(room_of(job), tiles_of(job), edit budget), ran_out = false
-  table.improve(edit budget) catch OutOfSteps(_) { ran_out = true }
+  table.improve(upper_bound, edit budget) catch OutOfSteps(_) { ran_out = true }
   keep_better(edit best, fill(job, table.divide(room_of(job))))
   if ran_out { fail OutOfSteps {} }
 }

@@ -3,6 +3,7 @@
 // The table always describes a pattern, so the search can stop wherever its budget runs out.
 
 import ./axis { Axis }
+import ./bound { Scale, scales_for, upper_bound }
 import ./budget { Budget }
 import ./division { Cut, Division, Hub }
 import ./tiles { Rect, Tiles }
@@ -15,6 +16,8 @@ const reach_growth = 4
 
 // A piece is named by two indexes: i for its width among xs, and j for its height among ys.
 pub type Table {
+  tiles: Tiles,
+  scales: List<Scale>,
   xs: Axis,
   ys: Axis,
   counts: List<List<Int>>,  // counts[i][j] is the most copies found for the piece so far.
@@ -30,12 +33,14 @@ pub fn Table.new(room: Rect, tiles: Tiles, edit budget: Budget) -> Table {
   budget.spend_on_memory(xs.positions.size * ys.positions.size, bytes_per_piece)
   counts = xs.positions.map(width => ys.positions.map(height => tiles.grid_count(width, height)))
   cuts = List.filled(xs.positions.size, List<Cut?>.filled(ys.positions.size, none))
-  Table { xs, ys, counts, cuts }
+  Table { tiles, scales: scales_for(tiles), xs, ys, counts, cuts }
 }
 
 // Pinwheels cost far more than splits, so the table is swept several times, and each sweep tries
 // them in larger pieces. Every sweep ends with the whole room, which gains from it at once.
-pub fn Table.improve(edit self, edit budget: Budget) {
+//
+// It stops early once the room holds `enough` copies.
+pub fn Table.improve(edit self, enough: Int, edit budget: Budget) {
   claim budget.limit == old budget.limit
 
   (last_i, last_j) = (@xs.positions.size - 1, @ys.positions.size - 1)
@@ -50,7 +55,7 @@ pub fn Table.improve(edit self, edit budget: Budget) {
       }
     }
 
-    if reach >= pinwheel_effort(last_i, last_j) { return }
+    if @counts[last_i][last_j] >= enough or reach >= pinwheel_effort(last_i, last_j) { return }
     (settled, reach) = (reach, max(reach * reach_growth, first_reach))
   }
 }
@@ -88,14 +93,27 @@ data Edge { y: Size, count: Int }
 fn Table.try_pinwheels(edit self, i: Size, j: Size, edit budget: Budget) {
   claim budget.limit == old budget.limit
 
+  bound = @bound_of(i, j, edit budget)
   var tops = List<Edge>()
   for left in 1..i {
     for right in left + 1..Int(@xs.rests[i][left]) + 1 {
+      if @counts[i][j] >= bound { return }
       if @better_pinwheel(i, j, left, right, edit tops, edit budget) is some((count, hub)) {
         (@counts[i][j], @cuts[i][j]) = (count, :pinwheel(hub))
       }
     }
   }
+}
+
+// Splits alone bring most pieces up to their bound, which then saves trying any pinwheel.
+fn Table.bound_of(self, i: Size, j: Size, edit budget: Budget) -> Int {
+  claim budget.limit == old budget.limit
+
+  (width, height) = (@xs.positions[i], @ys.positions[j])
+  passes = width / max(@tiles.first.width, @tiles.second.width)
+    + height / max(@tiles.first.height, @tiles.second.height)
+  budget.spend((@scales.size + 1) * (4 * passes + 16))
+  upper_bound(width, height, @tiles, @scales)
 }
 
 // Returns the best pinwheel whose hub has these two sides, if it beats the piece's count.

@@ -50,3 +50,9 @@ test "well-known pallets get their well-known counts" {
   expect_valid(job, pattern)
   expect pattern.count() == count
 }
+
+// Without a bound for each piece, this takes tens of millions of steps.
+test "a hundred copies take a small part of the default budget" {
+  answer = fit(bare(12_000, 10_000, 1201, 731), budget: 2_000_000)
+  expect answer.pattern.count() == 133 and answer.is_optimal()
+}
