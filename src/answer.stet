@@ -1,5 +1,6 @@
 // Runs the stages of the search in order, and keeps the best pattern.
 
+import ./axis { Detail }
 import ./bound { job_bound }
 import ./budget { Budget, OutOfSteps }
 import ./job { Job }
@@ -39,8 +40,11 @@ pub fn solve(job: Job, limit: Int) -> Answer {
   upper_bound = job_bound(job)
   var best = plain_grid(job), budget = Budget(limit), ran_out = false
   keep_better(edit best, fill(job, two_grids(room_of(job), tiles_of(job))))
-  if best.count() < upper_bound {
-    search(edit best, upper_bound, edit budget) catch OutOfSteps(_) {
+
+  // The rough search comes first, since on a large sheet the full one may be out of reach.
+  for detail in Detail.all {
+    if ran_out or best.count() >= upper_bound { break }
+    search(edit best, upper_bound, detail, edit budget) catch OutOfSteps(_) {
       ran_out = best.count() < upper_bound
     }
   }
@@ -49,12 +53,12 @@ pub fn solve(job: Job, limit: Int) -> Answer {
 }
 
 // What was found before the budget ran out is still kept.
-fn search(edit best: Pattern, upper_bound: Int, edit budget: Budget) {
+fn search(edit best: Pattern, upper_bound: Int, detail: Detail, edit budget: Budget) {
   claim best.job == old best.job and best.size() >= (old best).size()
   claim budget.limit == old budget.limit
 
   job = best.job
-  var table = Table(room_of(job), tiles_of(job), edit budget), ran_out = false
+  var table = Table(room_of(job), tiles_of(job), detail, edit budget), ran_out = false
   table.improve(upper_bound, edit budget) catch OutOfSteps(_) { ran_out = true }
   keep_better(edit best, fill(job, table.divide(room_of(job))))
   if ran_out { fail OutOfSteps {} }

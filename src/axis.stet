@@ -7,6 +7,10 @@
 import ./budget { Budget }
 import ./tiles { Pitch, Span }
 
+// A rough axis only has the positions with a run of just one side before them or after them. Their
+// number grows in step with the length, where a full axis's grows with its square.
+pub type Detail = rough | full
+
 // The positions rise from 0. Each also serves as the length of a piece.
 pub type Axis {
   pub readonly positions: List<Span>,
@@ -15,10 +19,15 @@ pub type Axis {
   pub readonly rests: List<List<u32>>,
 }
 
-pub fn Axis.new(length: Span, a: Pitch, b: Pitch, edit budget: Budget) -> Axis {
+pub fn Axis.new(length: Span, a: Pitch, b: Pitch, detail: Detail, edit budget: Budget) -> Axis {
   claim budget.limit == old budget.limit
 
-  positions = raster_points(length, sums_up_to(length, a, b, edit budget))
+  sums = sums_up_to(length, a, b, edit budget)
+  positions = match detail {
+    :rough => rough_points(length, sums, a, b)
+    :full => raster_points(length, sums)
+  }
+
   budget.spend_on_memory(positions.size * (positions.size + 1) / 2, 4)
   Axis {
     positions,
@@ -54,6 +63,21 @@ fn sums_up_to(length: Span, a: Pitch, b: Pitch, edit budget: Budget) -> List<Spa
 fn raster_points(length: Span, sums: [Span]) -> List<Span> {
   var points: List<Span> = [0]
   for sum in reverse sums { points.push(sums[last_within(sums, length - sum)]) }
+  points.dedup()
+  points
+}
+
+fn rough_points(length: Span, sums: [Span], a: Pitch, b: Pitch) -> List<Span> {
+  var points = List<Span>()
+  for side in [a, b] {
+    for run in 0..=length by side {
+      rest = sums[last_within(sums, length - run)]
+      points.extend([rest, sums[last_within(sums, length - rest)]])
+    }
+  }
+
+  points.push(0)
+  points.sort()
   points.dedup()
   points
 }

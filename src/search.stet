@@ -2,7 +2,7 @@
 //
 // The table always describes a pattern, so the search can stop wherever its budget runs out.
 
-import ./axis { Axis }
+import ./axis { Axis, Detail }
 import ./bound { Scale, scales_for, upper_bound }
 import ./budget { Budget }
 import ./division { Cut, Division, Hub }
@@ -25,11 +25,11 @@ pub type Table {
 }
 
 // Starts with a plain grid in every piece.
-pub fn Table.new(room: Rect, tiles: Tiles, edit budget: Budget) -> Table {
+pub fn Table.new(room: Rect, tiles: Tiles, detail: Detail, edit budget: Budget) -> Table {
   claim budget.limit == old budget.limit
 
-  xs = Axis(room.width, tiles.first.width, tiles.second.width, edit budget)
-  ys = Axis(room.height, tiles.first.height, tiles.second.height, edit budget)
+  xs = Axis(room.width, tiles.first.width, tiles.second.width, detail, edit budget)
+  ys = Axis(room.height, tiles.first.height, tiles.second.height, detail, edit budget)
   budget.spend_on_memory(xs.positions.size * ys.positions.size, bytes_per_piece)
   counts = xs.positions.map(width => ys.positions.map(height => tiles.grid_count(width, height)))
   cuts = List.filled(xs.positions.size, List<Cut?>.filled(ys.positions.size, none))
@@ -56,6 +56,7 @@ pub fn Table.improve(edit self, enough: Int, edit budget: Budget) {
     }
 
     if @counts[last_i][last_j] >= enough or reach >= pinwheel_effort(last_i, last_j) { return }
+
     (settled, reach) = (reach, max(reach * reach_growth, first_reach))
   }
 }

@@ -56,3 +56,10 @@ test "a hundred copies take a small part of the default budget" {
   answer = fit(bare(12_000, 10_000, 1201, 731), budget: 2_000_000)
   expect answer.pattern.count() == 133 and answer.is_optimal()
 }
+
+test "a sheet with too many positions still gains from a rough search" {
+  job = bare(12_000, 10_000, 331, 257)
+  answer = fit(job, budget: 5_000_000)
+  expect_valid(job, answer.pattern)
+  expect answer.pattern.count() > fit(job, budget: 0).pattern.count()
+}
