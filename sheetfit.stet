@@ -16,6 +16,7 @@ pub type Job = job.Job
 pub type Placement = job.Placement
 pub type Block = pattern.Block
 pub type Pattern = pattern.Pattern
+pub type Mirror = pattern.Mirror
 pub type Answer = answer.Answer
 
 pub type Steps = Int where it >= 0

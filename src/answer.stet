@@ -4,7 +4,7 @@ import ./axis { Detail }
 import ./bound { job_bound }
 import ./budget { Budget, OutOfSteps }
 import ./job { Job }
-import ./pattern { Pattern, fill, keep_better, plain_grid }
+import ./pattern { Mirror, Pattern, fill, keep_better, plain_grid }
 import ./search { Table }
 import ./tiles { room_of, tiles_of }
 import ./two_grids { two_grids }
@@ -31,6 +31,17 @@ pub fn Answer.is_optimal(self) -> Bool {
   claim if result { @pattern.job.nothing_beats(@pattern.size()) }
 
   @shortfall() == 0
+}
+
+// The pattern mirrored left to right, top to bottom, and both ways, in that order. All three are
+// there even if the pattern is symmetric.
+pub fn Answer.mirror_images(self) -> List<Pattern> {
+  claim result.size == 3
+  claim every image in result {
+    image.job == @pattern.job and image.size() == @pattern.size()
+  }
+
+  Mirror.all.map(mirror => @pattern.mirrored(mirror))
 }
 
 pub fn solve(job: Job, limit: Int) -> Answer {

@@ -139,6 +139,27 @@ fn Block.copies(self, job: Job) -> List<Placement> {
   copies
 }
 
+// `both` is the same as a half turn.
+pub type Mirror = left_right | top_bottom | both
+
+// Mirrors the pattern inside the margins, which stay where they are.
+pub fn Pattern.mirrored(self, mirror: Mirror) -> Pattern {
+  claim result.job == @job and result.size() == @size()
+
+  Pattern { job: @job, blocks: @blocks.map(block => block.mirrored(@job, mirror)) }
+}
+
+fn Block.mirrored(self, job: Job, mirror: Mirror) -> Block {
+  (room, tile) = (room_of(job), tile_of(job, @is_turned))
+  to_right = room.x + room.width - (@x + @columns * tile.width)
+  below = room.y + room.height - (@y + @rows * tile.height)
+  match mirror {
+    :left_right => Block { ..self, x: room.x + to_right }
+    :top_bottom => Block { ..self, y: room.y + below }
+    :both => Block { ..self, x: room.x + to_right, y: room.y + below }
+  }
+}
+
 // The rest of this file is for the claims.
 
 // What count returns.

@@ -1,0 +1,44 @@
+import sheetfit { Job, Margins, Mirror, Pattern, Placement, fit }
+import ./helpers { bare, expect_valid, small_job }
+
+fn sorted_copies(copies: [Placement]) -> List<Placement> { copies.sorted_by(one => (one.y, one.x)) }
+
+// A reflected copy is as far from one margin as the original was from the opposite one.
+fn reflected(pattern: Pattern, across: Bool, down: Bool) -> List<Placement> {
+  (sheet, margins) = (pattern.job.sheet, pattern.job.margins)
+  pattern.copies().map(one => Placement {
+    ..one,
+    x: if across {
+      sheet.width - margins.right - (one.x - margins.left) - one.width
+    } else {
+      one.x
+    },
+    y: if down {
+      sheet.height - margins.bottom - (one.y - margins.top) - one.height
+    } else {
+      one.y
+    },
+  })
+}
+
+test "the mirror images reflect every copy, and are valid" (seed: u64) {
+  job = small_job(seed)
+  answer = fit(job)
+  images = answer.mirror_images()
+  for at, (across, down) in [(true, false), (false, true), (true, true)] {
+    expect_valid(job, images[at])
+    expect sorted_copies(images[at].copies())
+      == sorted_copies(reflected(answer.pattern, across, down))
+  }
+}
+
+test "mirroring twice gives the pattern back" (seed: u64, mirror: Mirror) {
+  pattern = fit(small_job(seed)).pattern
+  expect pattern.mirrored(mirror).mirrored(mirror).blocks == pattern.blocks
+}
+
+test "uneven margins stay where they are" {
+  answer = fit(Job { ..bare(12, 9, 4, 4), margins: Margins { left: 5, bottom: 3 } })
+  corners = answer.mirror_images().map(image => (image.blocks[0].x, image.blocks[0].y))
+  expect corners == [(8, 0), (5, 2), (8, 2)]
+}
