@@ -1,0 +1,45 @@
+// Runs the largest and most awkward jobs with the default budget, and prints how long each took.
+
+import sheetfit { Dimensions, Gaps, Job, default_budget, fit }
+
+// Each job takes well under a second. One that isn't held back by its budget would take hours.
+const time_limit = 30s
+
+fn job_of(width: Int, height: Int, item_width: Int, item_height: Int) -> Job {
+  Job {
+    sheet: Dimensions { width, height },
+    item: Dimensions { width: item_width, height: item_height },
+  }
+}
+
+fn main() -> u8 {
+  most = 1_000_000_000
+  jobs = [
+    ("a pallet that stays one short", job_of(74, 46, 7, 5)),
+    ("hundreds of copies", job_of(1600, 1230, 137, 31)),
+    ("thousands of copies", job_of(12_000, 10_000, 173, 111)),
+    ("a hundred thousand copies", job_of(12_000, 10_000, 41, 29)),
+    ("a long roll", job_of(14_906, 49, 9, 5)),
+    ("a tall roll", job_of(49, 14_906, 5, 9)),
+    ("slivers", job_of(3746, 845, 4, 297)),
+    ("the smallest item", job_of(most - 1, most - 3, 5, 3)),
+    (
+      "the slowest bound",
+      Job { ..job_of(most, most, 33_461, 31_519), gaps: Gaps { vertical: 977 } },
+    ),
+  ]
+
+  for (name, job) in jobs {
+    start = Clock.monotonic()
+    answer = fit(job)
+    took = Clock.monotonic() - start
+    count = answer.pattern.count()
+    Console.print(
+      "{name}: {count} copies, {answer.shortfall()} short, {answer.steps} steps, {took}"
+    )
+    if took > time_limit or answer.steps > default_budget { return 1 }
+    if count <= 1_000_000 and answer.pattern.copies().size != count { return 1 }
+  }
+
+  0
+}
