@@ -8,7 +8,7 @@ import ./budget { Budget }
 import ./division { Cut, Division, Hub }
 import ./tiles { Rect, Tiles }
 
-const bytes_per_piece = 56
+const bytes_per_piece = 64
 
 // How large a pinwheel_effort the second sweep goes up to, and the factor for each later one.
 const first_reach = 4096
@@ -21,6 +21,7 @@ pub type Table {
   xs: Axis,
   ys: Axis,
   counts: List<List<Int>>,  // counts[i][j] is the most copies found for the piece so far.
+  blocks: List<List<Int>>,  // How many plain grids that takes, including any empty ones.
   cuts: List<List<Cut?>>,   // The cut that gave that count, or none for a plain grid.
 }
 
@@ -32,8 +33,9 @@ pub fn Table.new(room: Rect, tiles: Tiles, detail: Detail, edit budget: Budget) 
   ys = Axis(room.height, tiles.first.height, tiles.second.height, detail, edit budget)
   budget.spend_on_memory(xs.positions.size * ys.positions.size, bytes_per_piece)
   counts = xs.positions.map(width => ys.positions.map(height => tiles.grid_count(width, height)))
+  blocks = List.filled(xs.positions.size, List.filled(ys.positions.size, 1))
   cuts = List.filled(xs.positions.size, List<Cut?>.filled(ys.positions.size, none))
-  Table { tiles, scales: scales_for(tiles), xs, ys, counts, cuts }
+  Table { tiles, scales: scales_for(tiles), xs, ys, counts, blocks, cuts }
 }
 
 // Pinwheels cost far more than splits, so the table is swept several times, and each sweep tries
@@ -65,25 +67,41 @@ pub fn Table.improve(edit self, enough: Int, edit budget: Budget) {
 // parts are all settled, and so is it.
 fn pinwheel_effort(i: Size, j: Size) -> Int { i * i * j }
 
-// A split past the middle would only swap the two pieces of an earlier one.
+// A split past the middle would only swap the two pieces of an earlier one. Many splits tie, and
+// taking the first would slice a plain grid into strips, so the one with the fewest blocks wins.
 fn Table.try_splits(edit self, i: Size, j: Size, edit budget: Budget) {
   claim budget.limit == old budget.limit
 
   budget.spend(i + j)
-  var best = @counts[i][j], best_cut: Cut? = none
+  var best = Choice { count: @counts[i][j], blocks: @blocks[i][j], cut: @cuts[i][j] }
   for x, rest in @xs.rests[i] {
     if x > rest { break }
     count = @counts[x][j] + @counts[rest][j]
-    if count > best { (best, best_cut) = (count, :vertical(@xs.positions[x])) }
+    if count < best.count { continue }
+    best.offer(count, @blocks[x][j] + @blocks[rest][j], :vertical(@xs.positions[x]))
   }
 
   for y, rest in @ys.rests[j] {
     if y > rest { break }
     count = @counts[i][y] + @counts[i][rest]
-    if count > best { (best, best_cut) = (count, :horizontal(@ys.positions[y])) }
+    if count < best.count { continue }
+    best.offer(count, @blocks[i][y] + @blocks[i][rest], :horizontal(@ys.positions[y]))
   }
 
-  if best_cut is not none { (@counts[i][j], @cuts[i][j]) = (best, best_cut) }
+  @record(i, j, best)
+}
+
+// One way to fill a piece.
+data Choice { count: Int, blocks: Int, cut: Cut? }
+
+fn Choice.offer(edit self, count: Int, blocks: Int, cut: Cut) {
+  if count > @count or (count == @count and blocks < @blocks) {
+    self = Choice { count, blocks, cut }
+  }
+}
+
+fn Table.record(edit self, i: Size, j: Size, choice: Choice) {
+  (@counts[i][j], @blocks[i][j], @cuts[i][j]) = (choice.count, choice.blocks, choice.cut)
 }
 
 // A height for one edge of a hub, and the copies in the two pieces that depend on it.
@@ -99,8 +117,8 @@ fn Table.try_pinwheels(edit self, i: Size, j: Size, edit budget: Budget) {
   for left in 1..i {
     for right in left + 1..Int(@xs.rests[i][left]) + 1 {
       if @counts[i][j] >= bound { return }
-      if @better_pinwheel(i, j, left, right, edit tops, edit budget) is some((count, hub)) {
-        (@counts[i][j], @cuts[i][j]) = (count, :pinwheel(hub))
+      if @better_pinwheel(i, j, left, right, edit tops, edit budget) is some(choice) {
+        @record(i, j, choice)
       }
     }
   }
@@ -130,7 +148,7 @@ fn Table.better_pinwheel(
   right: Size,
   edit tops: List<Edge>,  // Scratch space, which saves an allocation for each call.
   edit budget: Budget,
-) -> (Int, Hub)? {
+) -> Choice? {
   claim budget.limit == old budget.limit
 
   budget.spend(2 * j)
@@ -148,7 +166,7 @@ fn Table.better_pinwheel(
     tops.push(Edge { y, count })
   }
 
-  var best = @counts[i][j], best_hub: Hub? = none
+  var best = @counts[i][j], best_edges: (Size, Size)? = none
   most = -1
   for y in reverse 1..j + 1 {
     outer = top_right[y] + bottom_right[below[y]]
@@ -159,16 +177,20 @@ fn Table.better_pinwheel(
     for top in tops {
       if top.y >= y { break }
       count = top.count + outer + middle[above[top.y]]
-      if count > best { (best, best_hub) = (count, @hub_at(left, right, top.y, y)) }
+      if count > best { (best, best_edges) = (count, (top.y, y)) }
     }
   }
 
-  (best, try best_hub)
-}
+  (top, bottom) = try best_edges
+  blocks = @blocks[right][top]
+    + @blocks[across[right]][bottom]
+    + @blocks[across[left]][below[bottom]]
+    + @blocks[left][below[top]]
+    + @blocks[@xs.rests[right][left]][@ys.rests[bottom][top]]
 
-fn Table.hub_at(self, left: Size, right: Size, top: Size, bottom: Size) -> Hub {
   (xs, ys) = (@xs.positions, @ys.positions)
-  Hub { left: xs[left], right: xs[right], top: ys[top], bottom: ys[bottom] }
+  hub = Hub { left: xs[left], right: xs[right], top: ys[top], bottom: ys[bottom] }
+  Choice { count: best, blocks, cut: :pinwheel(hub) }
 }
 
 // Cuts the room as the table says, until only plain grids are left.

@@ -63,3 +63,8 @@ test "a sheet with too many positions still gains from a rough search" {
   expect_valid(job, answer.pattern)
   expect answer.pattern.count() > fit(job, budget: 0).pattern.count()
 }
+
+test "a grid isn't sliced into strips for no gain" {
+  pattern = fit(bare(2020, 2890, 430, 270)).pattern
+  expect pattern.count() == 48 and pattern.blocks.size == 3
+}
