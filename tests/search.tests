@@ -68,3 +68,12 @@ test "a grid isn't sliced into strips for no gain" {
   pattern = fit(bare(2020, 2890, 430, 270)).pattern
   expect pattern.count() == 48 and pattern.blocks.size == 3
 }
+
+// The rough search finds one fewer in each of these.
+test "the full search finds what the rough one misses" {
+  (job, count) =
+    each((bare(90, 133, 21, 12), 47), (bare(187, 124, 20, 22), 51), (bare(131, 81, 10, 17), 62))
+  answer = fit(job)
+  expect_valid(job, answer.pattern)
+  expect answer.pattern.count() == count and answer.is_optimal()
+}
