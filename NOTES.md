@@ -13,3 +13,12 @@
 5. A pattern is called optimal only when its count equals the upper bound.
 6. A mirror image has the same count, and keeps rules 1 and 2.
 7. The search never does more work than my budget.
+
+## Other rules
+- If nothing fits, even because the margins cross, the answer is an empty pattern that's optimal, and not a failure.
+- A gap is only kept between copies. A copy may touch a margin.
+- A plain grid is returned unless another pattern has more copies, and the upright grid wins a tie with the turned one.
+- Copies are pushed toward the top left of their pieces. They aren't centered or spread out.
+- Among splits with the same count, the search prefers fewer blocks, but it doesn't promise the fewest.
+- There are always three mirror images, even if some of them look alike.
+- The search may stop with budget left over, if that can't pay for its next table. `ran_out` is then true.

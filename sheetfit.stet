@@ -7,23 +7,27 @@ import ./src/answer
 import ./src/job
 import ./src/pattern
 
+// What a caller asks for.
 pub type Length = job.Length
 pub type Side = job.Side
 pub type Dimensions = job.Dimensions
 pub type Margins = job.Margins
 pub type Gaps = job.Gaps
 pub type Job = job.Job
+
+// What it gets back.
+pub type Answer = answer.Answer
 pub type Placement = job.Placement
 pub type Block = pattern.Block
 pub type Pattern = pattern.Pattern
 pub type Mirror = pattern.Mirror
-pub type Answer = answer.Answer
 
+// A step of the search takes a nanosecond or two, or pays for about one byte of memory.
 pub type Steps = Int where it >= 0
 
 pub const default_budget = 200_000_000
 
-// Returns the best pattern that it finds within the budget.
+// Returns the best pattern that it finds within the budget, and a count that none can exceed.
 pub fn fit(job: Job, budget: Steps = default_budget) -> Answer {
   claim result.pattern.job == job
   claim job.no_grid_beats(result.pattern.size())
