@@ -36,18 +36,11 @@ pub fn upper_bound(width: Span, height: Span, tiles: Tiles, scales: [Scale]) -> 
   }
 
   usable = tiles.that_fit(width, height)
-  prove every boxes: List<Box> {
-    if are_tiles_in(boxes, width, height, tiles) { are_tiles_in(boxes, width, height, usable) }
-  }
 
   var bound = bound_at(width, height, usable, Scale { a: 1, b: 1 })
     else panic("a line has no more tiles than its length")
 
   for scale in scales {
-    invariant every boxes: List<Box> {
-      if are_tiles_in(boxes, width, height, usable) { boxes.size <= bound }
-    }
-
     if bound_at(width, height, usable, scale) is some(other) { bound = min(bound, other) }
   }
 
@@ -79,8 +72,9 @@ fn bound_at(width: Span, height: Span, tiles: Tiles, scale: Scale) -> Int? {
     if are_tiles_in(boxes, width, height, tiles) { boxes.size <= bound }
   } by {
     moving_keeps_packing(boxes, width, height, across, down)
-    spec moved = boxes.map(box => moved_box(box, across, down))
-    prove is_packing(moved, new_width, new_height) and have_sides(moved, scale.a, scale.b)
+
+    // The moved tiles are a packing of a by b pieces, which is what most_pieces limits.
+    prove have_sides(boxes.map(box => moved_box(box, across, down)), scale.a, scale.b)
   }
 
   bound

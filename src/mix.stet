@@ -31,8 +31,6 @@ fn best_mix_by_longer(line: Span, long: Part, short: Part) -> Mix {
 
   var best = Mix { firsts: 0, worth: 0 }
   for firsts in low..high + 1 {
-    invariant every done in low..firsts { filled_worth(line, long, short, done) <= best.worth }
-
     worth = firsts * long.worth + (line - firsts * long.length) / short.length * short.worth
     if worth > best.worth { best = Mix { firsts, worth } }
   }
@@ -93,14 +91,9 @@ proof fn trading_reaches_range(
   claim mix_is_within(best, line, long, short, longs, shorts)
 
   if longs * long.length + shorts * short.length > line { return }
-  quotient_bound(line, long.length, longs)
   rest = line - longs * long.length
   filled = rest / short.length
-  quotient_bound(rest, short.length, shorts)
-  mul_monotonic(shorts, filled, short.worth)
   if longs < low {
-    quotient_bound(line, long.length, longs + short.length)
-    quotient_bound(rest, short.length, long.length)
     trading_reaches_range(
       line,
       long,

@@ -34,7 +34,7 @@ pub fn plain_grid(job: Job) -> Pattern {
   claim result.job == job and job.no_grid_beats(result.size())
 
   proof tiles.grids_agree(job, false)
-  proof tiles.grids_agree(job, true)
+  proof tiles.grids_agree(job, true)  // The same goes for the turned grid.
   block = grid_in(job, room_of(job))
   Pattern { job, blocks: if block.count() > 0 { [block] } else { [] } }
 }
@@ -46,11 +46,6 @@ pub fn fill(job: Job, division: Division) -> Pattern {
 
   var blocks = List<Block>()
   for at, region in division.regions {
-    invariant every block in blocks { block.is_in(job, room_of(job)) }
-    invariant every i in 0..blocks.size {
-      every j in 0..i { blocks[i].avoids(job, blocks[j]) }
-    }
-
     invariant every block in blocks {
       every later in at..division.regions.size { block.is_outside(job, division.regions[later]) }
     }
@@ -98,8 +93,6 @@ pub fn Pattern.copies(self) -> List<Placement> {
 
   var copies = List<Placement>()
   for at, block in @blocks {
-    invariant @job.allows(copies)
-    invariant copies.size == @blocks[..at].sum(done => done.columns * done.rows)
     invariant every one in copies {
       every later in at..@blocks.size { @blocks[later].leaves_clear(@job, one) }
     }

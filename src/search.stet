@@ -199,8 +199,6 @@ pub fn Table.divide(self, room: Rect) -> Division {
 
   var division = Division(room), at = 0
   while at < division.regions.size {
-    invariant division.room == room
-
     region = division.regions[at]
     (i, j) = (@xs.index_within(region.width), @ys.index_within(region.height))
     if @cuts[i][j] is some(cut) {

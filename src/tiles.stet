@@ -95,6 +95,8 @@ pub proof fn grids_agree(job: Job, is_turned: Bool) {
   claim tile_of(job, is_turned).grid_count(room.width, room.height) == job.plain_grid(width, height)
 
   lines_agree(job.sheet.width - job.margins.left - job.margins.right, width, job.gaps.horizontal)
+
+  // The rows agree for the same reason as the columns.
   lines_agree(job.sheet.height - job.margins.top - job.margins.bottom, height, job.gaps.vertical)
 }
 

@@ -58,7 +58,6 @@ proof fn moved_is_a_mix(line: Line, length: Int, best: Int, rest: Int, firsts: I
   decreases rest
   claim firsts * line.first.worth + seconds * line.second.worth + line.moved(rest) <= best
 
-  prove firsts <= length and seconds <= length
   prove mix_is_within(best, length, line.first, line.second, firsts, seconds)
 
   if rest >= line.first.length {

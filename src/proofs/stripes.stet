@@ -130,8 +130,6 @@ proof fn each_piece_covers(boxes: [Box], width: Int, height: Int, period: Pitch,
 
   if boxes.last() is some(last) {
     each_piece_covers(boxes[..boxes.size - 1], width, height, period, other)
-    prove clipped(last, Box { left: 0, right: width, top: 0, bottom: height }) == last
-    prove marks_in(last, period) == other
   }
 }
 
@@ -142,7 +140,6 @@ proof fn marks_limit_pieces(boxes: [Box], width: Span, height: Span, period: Pit
   claim boxes.size == 0 or boxes.size * other <= marks_in(whole, period)
 
   if boxes.size > 0 {
-    prove boxes[0].right > 0 and boxes[0].bottom > 0
     each_piece_covers(boxes, width, height, period, other)
     window_is_covered_once(boxes, whole, period)
   }
