@@ -57,7 +57,7 @@ pub fn best_grid(job: Job) -> Int {
   if job.may_turn { max(upright, grid(job, job.item.height, job.item.width)) } else { upright }
 }
 
-fn grid(job: Job, width: Int, height: Int) -> Int {
+pub fn grid(job: Job, width: Int, height: Int) -> Int {
   var count = 0, y: Int = job.margins.top
   while y + height <= job.sheet.height - job.margins.bottom {
     var x: Int = job.margins.left

@@ -1,6 +1,27 @@
-// A slow search that tries a cut at every whole number. It shares no code with the package.
+// Slow searches that try a cut at every whole number. They share no code with the package.
 
-import sheetfit { Job }
+import sheetfit { Job, Margins }
+import ./helpers { best_grid }
+
+// The most copies in two plain grids, side by side or one below the other. Each grid is kept to its
+// side of the cut by a wider margin.
+pub fn best_by_one_split(job: Job) -> Int {
+  (sheet, margins, gaps) = (job.sheet, job.margins, job.gaps)
+  var most = best_grid(job)
+  for x in margins.left..sheet.width - margins.right {
+    left = Job { ..job, margins: Margins { ..margins, right: sheet.width - x } }
+    right = Job { ..job, margins: Margins { ..margins, left: x + gaps.horizontal } }
+    most = max(most, best_grid(left) + best_grid(right))
+  }
+
+  for y in margins.top..sheet.height - margins.bottom {
+    upper = Job { ..job, margins: Margins { ..margins, bottom: sheet.height - y } }
+    lower = Job { ..job, margins: Margins { ..margins, top: y + gaps.vertical } }
+    most = max(most, best_grid(upper) + best_grid(lower))
+  }
+
+  most
+}
 
 // The most copies that straight splits and pinwheels can give.
 pub fn best_by_cuts(job: Job) -> Int {
