@@ -7,9 +7,9 @@
 
 part proofs/bound
 
-import ./job { Job, Placement }
+import ./job { Arrangement, Job, Placement }
 import ./mix { Part, best_mix, mix_is_within, no_mix_beats }
-import ./stripes { Box, have_sides, is_packing, most_pieces }
+import ./stripes { Box, Layout, have_sides, is_packing, most_pieces }
 import ./tiles { Pitch, Span, Tiles, room_of, tiles_of }
 
 // The new lengths for the first tile's width and height.
@@ -20,10 +20,12 @@ pub fn job_bound(job: Job) -> Int {
 
   (room, tiles) = (room_of(job), tiles_of(job))
   bound = upper_bound(room.width, room.height, tiles, scales_for(tiles))
-  prove every copies: List<Placement> {
-    if job.allows(copies) { copies.size <= bound }
+  prove every other: Arrangement {
+    if job.allows(other.copies) { other.copies.size <= bound }
   } by {
-    copies_are_tiles(job, copies)
+    copies_are_tiles(job, other.copies)
+    spec layout = Layout { boxes: other.copies.map(one => tile_around(job, one)) }
+    prove are_tiles_in(layout.boxes, room.width, room.height, tiles)
   }
 
   bound
@@ -31,8 +33,8 @@ pub fn job_bound(job: Job) -> Int {
 
 // Every scale gives a true bound, so the choice of them only affects how tight it is.
 pub fn upper_bound(width: Span, height: Span, tiles: Tiles, scales: [Scale]) -> Int {
-  claim every boxes: List<Box> {
-    if are_tiles_in(boxes, width, height, tiles) { boxes.size <= result }
+  claim every layout: Layout {
+    if are_tiles_in(layout.boxes, width, height, tiles) { layout.boxes.size <= result }
   }
 
   usable = tiles.that_fit(width, height)
@@ -50,8 +52,8 @@ pub fn upper_bound(width: Span, height: Span, tiles: Tiles, scales: [Scale]) -> 
 // Returns none if the new rectangle would be too large to count in.
 fn bound_at(width: Span, height: Span, tiles: Tiles, scale: Scale) -> Int? {
   claim if result is some(bound) {
-    every boxes: List<Box> {
-      if are_tiles_in(boxes, width, height, tiles) { boxes.size <= bound }
+    every layout: Layout {
+      if are_tiles_in(layout.boxes, width, height, tiles) { layout.boxes.size <= bound }
     }
   }
 
@@ -68,13 +70,14 @@ fn bound_at(width: Span, height: Span, tiles: Tiles, scale: Scale) -> Int? {
   new_width = try across.rescale(width)
   new_height = try down.rescale(height)
   bound = most_pieces(new_width, new_height, scale.a, scale.b)
-  prove every boxes: List<Box> {
-    if are_tiles_in(boxes, width, height, tiles) { boxes.size <= bound }
+  prove every layout: Layout {
+    if are_tiles_in(layout.boxes, width, height, tiles) { layout.boxes.size <= bound }
   } by {
-    moving_keeps_packing(boxes, width, height, across, down)
+    moving_keeps_packing(layout.boxes, width, height, across, down)
 
     // The moved tiles are a packing of a by b pieces, which is what most_pieces limits.
-    prove have_sides(boxes.map(box => moved_box(box, across, down)), scale.a, scale.b)
+    spec moved = Layout { boxes: layout.boxes.map(box => moved_box(box, across, down)) }
+    prove have_sides(moved.boxes, scale.a, scale.b)
   }
 
   bound

@@ -63,10 +63,14 @@ pub spec fn Job.allows(self, copies: [Placement]) -> Bool {
   }
 }
 
+// A claim about every List only covers those that code could hold, which have at most 2^48 items.
+// A sheet can hold more copies than that, and a list in a spec type has no limit.
+pub spec data Arrangement { copies: List<Placement> }
+
 // Rule 4: no arrangement that the job allows has more copies than this.
 pub spec fn Job.nothing_beats(self, count: Int) -> Bool {
-  every copies: List<Placement> {
-    if @allows(copies) { copies.size <= count }
+  every other: Arrangement {
+    if @allows(other.copies) { other.copies.size <= count }
   }
 }
 

@@ -11,11 +11,13 @@ import ./tiles { Pitch, Span }
 // No more than this many pieces that are a by b, or b by a, fit in the rectangle.
 pub fn most_pieces(width: Span, height: Span, a: Pitch, b: Pitch) -> Int {
   claim result >= 0
-  claim every boxes: List<Box> {
-    if is_packing(boxes, width, height) and have_sides(boxes, a, b) { boxes.size <= result }
+  claim every layout: Layout {
+    if is_packing(layout.boxes, width, height) and have_sides(layout.boxes, a, b) {
+      layout.boxes.size <= result
+    }
   } by {
-    marks_limit_pieces(boxes, width, height, a, b)
-    marks_limit_pieces(boxes, width, height, b, a)
+    marks_limit_pieces(layout.boxes, width, height, a, b)
+    marks_limit_pieces(layout.boxes, width, height, b, a)
   }
 
   min(marks(width, height, a) / b, marks(width, height, b) / a)
@@ -34,6 +36,9 @@ fn marks(width: Span, height: Span, period: Pitch) -> Int {
 }
 
 pub spec data Box { left: Int, right: Int, top: Int, bottom: Int }
+
+// Any number of boxes, even more than a List could hold.
+pub spec data Layout { boxes: List<Box> }
 
 // Whether the boxes are all inside a rectangle of this size, and none overlaps another.
 pub spec fn is_packing(boxes: [Box], width: Int, height: Int) -> Bool {
