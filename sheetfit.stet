@@ -6,6 +6,7 @@ pub module
 import ./src/answer
 import ./src/job
 import ./src/pattern
+import ./src/tiles
 
 // What a caller asks for.
 pub type Length = job.Length
@@ -19,6 +20,7 @@ pub type Job = job.Job
 pub type Answer = answer.Answer
 pub type Placement = job.Placement
 pub type Block = pattern.Block
+pub type Span = tiles.Span  // The range of a block's fields.
 pub type Pattern = pattern.Pattern
 pub type Mirror = pattern.Mirror
 

@@ -1,11 +1,13 @@
 // A pattern is a list of plain grids, so it stays small however many copies it has.
 
+part proofs/pattern
+
 import ./division { Division }
 import ./job { Job, Placement }
-import ./tiles { Rect, room_of, tile_of, tiles_of }
+import ./tiles { Rect, Span, room_of, tile_of, tiles_of }
 
 // A plain grid of copies that are exactly the job's gaps apart. Its top left copy is at (x, y).
-pub data Block { x: Int, y: Int, columns: Size, rows: Size, is_turned: Bool }
+pub data Block { x: Span, y: Span, columns: Span, rows: Span, is_turned: Bool }
 
 pub fn Block.count(self) -> Int { @columns * @rows }
 
@@ -88,14 +90,14 @@ pub fn Pattern.count(self) -> Int {
 
 // Lists every copy, block by block and then row by row.
 pub fn Pattern.copies(self) -> List<Placement> {
+  claim result == @placements()
   claim @job.allows(result)
   claim result.size == @size()
 
+  proof blocks_keep_the_rules(self)
   var copies = List<Placement>()
   for at, block in @blocks {
-    invariant every one in copies {
-      every later in at..@blocks.size { @blocks[later].leaves_clear(@job, one) }
-    }
+    invariant copies == placements_in(@job, @blocks[..at])
 
     copies.append(block.copies(@job))
   }
@@ -104,26 +106,14 @@ pub fn Pattern.copies(self) -> List<Placement> {
 }
 
 fn Block.copies(self, job: Job) -> List<Placement> {
-  proved require @is_in(job, room_of(job))
-  claim job.allows(result)
-  claim result.size == @columns * @rows
-  claim every one in result { @covers(job, one) }
+  claim result == @first_rows(job, @rows)
 
-  spec tile = tile_of(job, @is_turned)
   var copies = List<Placement>()
   for row in 0..@rows {
-    invariant job.allows(copies) and copies.size == @columns * row
-    invariant every one in copies {
-      @covers(job, one) and one.y + tile.height <= @y + row * tile.height
-    }
+    invariant copies == @first_rows(job, row)
 
     for column in 0..@columns {
-      invariant job.allows(copies) and copies.size == @columns * row + column
-      invariant every one in copies { @covers(job, one) }
-      invariant every one in copies {
-        one.y + tile.height <= @y + row * tile.height
-          or (one.y == @y + row * tile.height and one.x + tile.width <= @x + column * tile.width)
-      }
+      invariant copies == @first_rows(job, row) + @start_of_row(job, row, column)
 
       copies.push(@copy_at(job, column, row))
     }
@@ -158,6 +148,57 @@ fn Block.mirrored(self, job: Job, mirror: Mirror) -> Block {
 // What count returns.
 pub spec fn Pattern.size(self) -> Int { @blocks.sum(block => block.columns * block.rows) }
 
+// What copy_at gives for every column and row of every block, even if that's too much to list.
+pub spec fn Pattern.placements(self) -> [Placement] { placements_in(@job, @blocks) }
+
+spec fn placements_in(job: Job, blocks: [Block]) -> [Placement] {
+  last = blocks.last() else return []
+  placements_in(job, blocks[..blocks.size - 1]) + last.first_rows(job, last.rows)
+}
+
+spec fn Block.first_rows(self, job: Job, rows: Int) -> [Placement] {
+  require rows <= @rows
+
+  if rows <= 0 {
+    []
+  } else {
+    @first_rows(job, rows - 1) + @start_of_row(job, rows - 1, @columns)
+  }
+}
+
+spec fn Block.start_of_row(self, job: Job, row: Int, columns: Int) -> [Placement] {
+  require 0 <= row < @rows, columns <= @columns
+
+  if columns <= 0 { return [] }
+  @start_of_row(job, row, columns - 1) + [@copy_at(job, columns - 1, row)]
+}
+
+// Rules 1 and 2, for a caller that reads the blocks: for one copy, and for any other beside it.
+pub proof fn copy_at_keeps_the_rules(pattern: Pattern, at: Size, column: Size, row: Size) {
+  require at < pattern.blocks.size
+  require column < pattern.blocks[at].columns, row < pattern.blocks[at].rows
+
+  spec job = pattern.job
+  spec one = pattern.blocks[at].copy_at(job, column, row)
+  claim job.accepts(one)
+  claim every other_at, other in pattern.blocks {
+    every other_column in 0..other.columns {
+      every other_row in 0..other.rows {
+        (other_at == at and other_column == column and other_row == row)
+          or job.gaps.separate(one, other.copy_at(job, other_column, other_row))
+      }
+    }
+  }
+}
+
+// Rules 1 to 3, for all of the copies together.
+pub proof fn blocks_keep_the_rules(pattern: Pattern) {
+  claim pattern.job.allows(pattern.placements())
+  claim pattern.placements().size == pattern.size()
+
+  first_blocks_keep_the_rules(pattern, pattern.blocks.size)
+}
+
 // Where the block's tiles end, which is one gap past its last copy.
 spec fn Block.right(self, job: Job) -> Int { @x + @columns * tile_of(job, @is_turned).width }
 spec fn Block.bottom(self, job: Job) -> Int { @y + @rows * tile_of(job, @is_turned).height }
@@ -182,19 +223,4 @@ spec fn Block.avoids(self, job: Job, other: Block) -> Bool {
     or other.right(job) <= @x
     or @bottom(job) <= other.y
     or other.bottom(job) <= @y
-}
-
-spec fn Block.covers(self, job: Job, one: Placement) -> Bool {
-  one.is_turned == @is_turned
-    and @x <= one.x
-    and one.x + one.width + job.gaps.horizontal <= @right(job)
-    and @y <= one.y
-    and one.y + one.height + job.gaps.vertical <= @bottom(job)
-}
-
-spec fn Block.leaves_clear(self, job: Job, one: Placement) -> Bool {
-  @right(job) <= one.x
-    or one.x + one.width + job.gaps.horizontal <= @x
-    or @bottom(job) <= one.y
-    or one.y + one.height + job.gaps.vertical <= @y
 }

@@ -82,3 +82,24 @@ test "a budget of 0 gives the best split into two plain grids" {
     expect fit(job, budget: 0).pattern.count() == best_by_one_split(job)
   }
 }
+
+test "the blocks give the same copies as the list does" (seed: u64) {
+  job = small_job(seed)
+  pattern = fit(job).pattern
+  var copies = List<Placement>()
+  for block in pattern.blocks {
+    expect block.count() > 0
+    for row in 0..block.rows {
+      for column in 0..block.columns { copies.push(block.copy_at(job, column, row)) }
+    }
+  }
+
+  expect copies == pattern.copies()
+}
+
+test "a block gives a copy from a pattern that's too large to list" {
+  job = Job { ..bare(1_000_000_000, 1_000_000_000, 1, 1), gaps: Gaps { horizontal: 2 } }
+  block = fit(job).pattern.blocks[0]
+  expect block.copy_at(job, 333_333_333, 999_999_999)
+    == Placement { x: 999_999_999, y: 999_999_999, width: 1, height: 1, is_turned: false }
+}
