@@ -22,7 +22,7 @@ pub type Placement = job.Placement
 pub type Block = pattern.Block
 pub type Span = tiles.Span  // The range of a block's fields.
 pub type Pattern = pattern.Pattern
-pub type Mirror = pattern.Mirror
+pub type Mirror = job.Mirror
 
 // A step of the search takes a nanosecond or two, or pays for about one byte of memory.
 pub type Steps = Int where it >= 0

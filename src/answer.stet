@@ -3,8 +3,8 @@
 import ./axis { Detail }
 import ./bound { job_bound }
 import ./budget { Budget, OutOfSteps }
-import ./job { Job }
-import ./pattern { Mirror, Pattern, fill, keep_better, plain_grid }
+import ./job { Job, Mirror }
+import ./pattern { Pattern, fill, keep_better, plain_grid }
 import ./search { Table }
 import ./tiles { room_of, tiles_of }
 import ./two_grids { two_grids }
@@ -37,9 +37,9 @@ pub fn Answer.is_optimal(self) -> Bool {
 // there even if the pattern is symmetric.
 pub fn Answer.mirror_images(self) -> List<Pattern> {
   claim result.size == 3
-  claim every image in result {
-    image.job == @pattern.job and image.size() == @pattern.size()
-  }
+  claim result[0].is_image_of(@pattern, :left_right)
+  claim result[1].is_image_of(@pattern, :top_bottom)
+  claim result[2].is_image_of(@pattern, :both)
 
   Mirror.all.map(mirror => @pattern.mirrored(mirror))
 }

@@ -32,6 +32,9 @@ pub data Job {
 // One copy. Its top left corner is x to the right of the sheet's, and y below it.
 pub data Placement { x: Int, y: Int, width: Int, height: Int, is_turned: Bool }
 
+// `both` is the same as a half turn.
+pub type Mirror = left_right | top_bottom | both
+
 // The rest of this file defines the words that the claims use. None of the code calls it.
 
 // Rule 1, for one copy.
@@ -90,4 +93,13 @@ pub spec fn in_line(length: Int, side: Side, gap: Length) -> Int {
 pub spec fn Job.no_grid_beats(self, count: Int) -> Bool {
   count >= @plain_grid(@item.width, @item.height)
     and if @may_turn { count >= @plain_grid(@item.height, @item.width) }
+}
+
+// Rule 6, for one copy: its image is as far from one margin as it is from the opposite one.
+pub spec fn Job.reflects(self, mirror: Mirror, one: Placement, image: Placement) -> Bool {
+  to_right = @sheet.width - @margins.right - (one.x + one.width)
+  below = @sheet.height - @margins.bottom - (one.y + one.height)
+  (image.width, image.height, image.is_turned) == (one.width, one.height, one.is_turned)
+    and image.x == (if mirror == :top_bottom { one.x } else { @margins.left + to_right })
+    and image.y == (if mirror == :left_right { one.y } else { @margins.top + below })
 }

@@ -3,7 +3,7 @@
 part proofs/pattern
 
 import ./division { Division }
-import ./job { Job, Placement }
+import ./job { Job, Mirror, Placement }
 import ./tiles { Rect, Span, room_of, tile_of, tiles_of }
 
 // A plain grid of copies that are exactly the job's gaps apart. Its top left copy is at (x, y).
@@ -122,14 +122,13 @@ fn Block.copies(self, job: Job) -> List<Placement> {
   copies
 }
 
-// `both` is the same as a half turn.
-pub type Mirror = left_right | top_bottom | both
-
 // Mirrors the pattern inside the margins, which stay where they are.
 pub fn Pattern.mirrored(self, mirror: Mirror) -> Pattern {
-  claim result.job == @job and result.size() == @size()
+  claim result.is_image_of(self, mirror)
 
-  Pattern { job: @job, blocks: @blocks.map(block => block.mirrored(@job, mirror)) }
+  image = Pattern { job: @job, blocks: @blocks.map(block => block.mirrored(@job, mirror)) }
+  proof blocks_are_reflected(self, image, mirror, @blocks.size)
+  image
 }
 
 fn Block.mirrored(self, job: Job, mirror: Mirror) -> Block {
@@ -197,6 +196,17 @@ pub proof fn blocks_keep_the_rules(pattern: Pattern) {
   claim pattern.placements().size == pattern.size()
 
   first_blocks_keep_the_rules(pattern, pattern.blocks.size)
+}
+
+// Rule 6: this has the reflection of each of the original's copies, and no more copies than those.
+pub spec fn Pattern.is_image_of(self, original: Pattern, mirror: Mirror) -> Bool {
+  @job == original.job
+    and @size() == original.size()
+    and are_reflected(@job, mirror, original.placements(), @placements())
+}
+
+spec fn are_reflected(job: Job, mirror: Mirror, copies: [Placement], images: [Placement]) -> Bool {
+  every one in copies { images.any(image => job.reflects(mirror, one, image)) }
 }
 
 // Where the block's tiles end, which is one gap past its last copy.
