@@ -33,6 +33,7 @@ pub const default_budget = 200_000_000
 pub fn fit(job: Job, budget: Steps = default_budget) -> Answer {
   claim result.pattern.job == job
   claim job.no_grid_beats(result.pattern.size())
+  claim job.no_split_beats(result.pattern.size())
   claim job.nothing_beats(result.upper_bound)
   claim 0 <= result.steps <= budget
 

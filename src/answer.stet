@@ -16,7 +16,9 @@ pub type Answer {
   pub readonly ran_out: Bool,     // If this is false, a larger budget wouldn't find more copies.
 }
   claim @pattern.job.no_grid_beats(@pattern.size())
+  claim @pattern.job.no_split_beats(@pattern.size())
   claim @pattern.job.nothing_beats(@upper_bound)
+  claim @pattern.yields_to_grids()
 
 // The most copies by which any other arrangement could beat the pattern.
 pub fn Answer.shortfall(self) -> Size {
@@ -50,7 +52,7 @@ pub fn solve(job: Job, limit: Int) -> Answer {
 
   upper_bound = job_bound(job)
   var best = plain_grid(job), budget = Budget(limit), ran_out = false
-  keep_better(edit best, fill(job, two_grids(room_of(job), tiles_of(job))))
+  keep_better(edit best, fill(job, two_grids(job)))
 
   // The rough search comes first, since on a large sheet the full one may be out of reach.
   for detail in Detail.all {
@@ -65,7 +67,7 @@ pub fn solve(job: Job, limit: Int) -> Answer {
 
 // What was found before the budget ran out is still kept.
 fn search(edit best: Pattern, upper_bound: Int, detail: Detail, edit budget: Budget) {
-  claim best.job == old best.job and best.size() >= (old best).size()
+  claim best == old best or (best.job == old best.job and best.size() > (old best).size())
   claim budget.limit == old budget.limit
 
   job = best.job

@@ -34,7 +34,9 @@ pub fn Division.trim(edit self, at: Size, width: Span, height: Span) {
 
 // Replaces a region with its first piece, and adds the other pieces at the end of the list.
 pub fn Division.cut(edit self, at: Size, cut: Cut) {
+  spec pieces_made = pieces_of(old @regions[at], cut)
   claim @room == old @room
+  claim @regions == (old @regions).with_item_at(at, pieces_made[0]) + pieces_made[1..]
 
   pieces = pieces_of(@regions[at], cut)
   @regions[at] = pieces[0]

@@ -95,6 +95,26 @@ pub spec fn Job.no_grid_beats(self, count: Int) -> Bool {
     and if @may_turn { count >= @plain_grid(@item.height, @item.width) }
 }
 
+// The better plain grid that the job allows in a part of the sheet of this size.
+pub spec fn Job.best_grid(self, width: Int, height: Int) -> Int {
+  (across, down) = (@gaps.horizontal, @gaps.vertical)
+  upright = in_line(width, @item.width, across) * in_line(height, @item.height, down)
+  turned = in_line(width, @item.height, across) * in_line(height, @item.width, down)
+  if @may_turn { max(upright, turned) } else { upright }
+}
+
+// No two plain grids have more copies than this, side by side or one below the other.
+pub spec fn Job.no_split_beats(self, count: Int) -> Bool {
+  width = @sheet.width - @margins.left - @margins.right
+  height = @sheet.height - @margins.top - @margins.bottom
+  (every x in 0..=width {
+    @best_grid(x, height) + @best_grid(width - x - @gaps.horizontal, height) <= count
+  })
+    and every y in 0..=height {
+      @best_grid(width, y) + @best_grid(width, height - y - @gaps.vertical) <= count
+    }
+}
+
 // Rule 6, for one copy: its image is as far from one margin as it is from the opposite one.
 pub spec fn Job.reflects(self, mirror: Mirror, one: Placement, image: Placement) -> Bool {
   to_right = @sheet.width - @margins.right - (one.x + one.width)

@@ -10,6 +10,7 @@ pub data Mix { firsts: Span, worth: Int }
 // Takes at most as many passes as the square root of the line's length.
 pub fn best_mix(line: Span, first: Part, second: Part) -> Mix {
   claim no_mix_beats(result.worth, line, first, second)
+  claim result.can_be_made(line, first, second)
 
   if first.length >= second.length { return best_mix_by_longer(line, first, second) }
   mix = best_mix_by_longer(line, second, first)
@@ -18,6 +19,7 @@ pub fn best_mix(line: Span, first: Part, second: Part) -> Mix {
 
 fn best_mix_by_longer(line: Span, long: Part, short: Part) -> Mix {
   claim no_mix_beats(result.worth, line, long, short)
+  claim result.can_be_made(line, long, short)
 
   // short.length long parts are as long as long.length short ones, so either group can be traded
   // for the other. Some best mix has made that trade as often as it pays, so its number of long
@@ -31,6 +33,8 @@ fn best_mix_by_longer(line: Span, long: Part, short: Part) -> Mix {
 
   var best = Mix { firsts: 0, worth: 0 }
   for firsts in low..high + 1 {
+    invariant best.can_be_made(line, long, short)
+
     worth = firsts * long.worth + (line - firsts * long.length) / short.length * short.worth
     if worth > best.worth { best = Mix { firsts, worth } }
   }
@@ -42,6 +46,10 @@ fn best_mix_by_longer(line: Span, long: Part, short: Part) -> Mix {
   }
 
   best
+}
+
+pub spec fn Mix.can_be_made(self, line: Span, first: Part, second: Part) -> Bool {
+  @firsts * first.length <= line and 0 <= @worth <= filled_worth(line, first, second, @firsts)
 }
 
 pub spec fn no_mix_beats(worth: Int, line: Int, first: Part, second: Part) -> Bool {

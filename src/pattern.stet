@@ -34,6 +34,7 @@ pub type Pattern { pub readonly job: Job, pub readonly blocks: List<Block> }
 // Fills the sheet with its best plain grid.
 pub fn plain_grid(job: Job) -> Pattern {
   claim result.job == job and job.no_grid_beats(result.size())
+  claim result.yields_to_grids()
 
   proof tiles.grids_agree(job, false)
   proof tiles.grids_agree(job, true)  // The same goes for the turned grid.
@@ -45,6 +46,7 @@ pub fn plain_grid(job: Job) -> Pattern {
 pub fn fill(job: Job, division: Division) -> Pattern {
   proved require division.room == room_of(job)
   claim result.job == job
+  claim result.size() == tiles_of(job).count_in(division.regions)
 
   var blocks = List<Block>()
   for at, region in division.regions {
@@ -61,8 +63,7 @@ pub fn fill(job: Job, division: Division) -> Pattern {
 
 // Takes the other pattern only if it has more copies, so a tie keeps the one that was found first.
 pub fn keep_better(edit best: Pattern, take other: Pattern) {
-  claim best.job == old best.job or best.job == old other.job
-  claim best.size() >= (old best).size()
+  claim best == if (old other).size() > (old best).size() { old other } else { old best }
 
   if other.count() > best.count() { best = other }
 }
@@ -70,6 +71,7 @@ pub fn keep_better(edit best: Pattern, take other: Pattern) {
 // The best plain grid that fits in a region, in its top left corner.
 fn grid_in(job: Job, region: Rect) -> Block {
   claim result.is_in(job, region)
+  claim result.is_turned == tiles_of(job).best_for(region.width, region.height).is_turned
   claim result.columns * result.rows == tiles_of(job).grid_count(region.width, region.height)
 
   tile = tiles_of(job).best_for(region.width, region.height)
@@ -196,6 +198,18 @@ pub proof fn blocks_keep_the_rules(pattern: Pattern) {
   claim pattern.placements().size == pattern.size()
 
   first_blocks_keep_the_rules(pattern, pattern.blocks.size)
+}
+
+// If a plain grid would hold as many copies then this is one, and it's upright if that would do.
+pub spec fn Pattern.yields_to_grids(self) -> Bool {
+  (width, height) = (@job.item.width, @job.item.height)
+  if @size() <= @job.plain_grid(width, height) {
+    @blocks.size <= 1 and every block in @blocks { not block.is_turned }
+  } else if @job.may_turn and @size() <= @job.plain_grid(height, width) {
+    @blocks.size == 1
+  } else {
+    true
+  }
 }
 
 // Rule 6: this has the reflection of each of the original's copies, and no more copies than those.

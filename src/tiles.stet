@@ -66,6 +66,11 @@ pub fn Tiles.grid_count(self, width: Span, height: Span) -> Int {
   max(@first.grid_count(width, height), @second.grid_count(width, height))
 }
 
+// The number of tiles if each region holds its better plain grid.
+pub spec fn Tiles.count_in(self, regions: [Rect]) -> Int {
+  regions.sum(region => @grid_count(region.width, region.height))
+}
+
 pub spec fn Rect.contains(self, inner: Rect) -> Bool {
   @x <= inner.x
     and inner.x + inner.width <= @x + @width
@@ -100,6 +105,6 @@ pub proof fn grids_agree(job: Job, is_turned: Bool) {
   lines_agree(job.sheet.height - job.margins.top - job.margins.bottom, height, job.gaps.vertical)
 }
 
-proof fn lines_agree(length: Int, side: Side, gap: Length) {
+pub proof fn lines_agree(length: Int, side: Side, gap: Length) {
   claim in_line(length, side, gap) == (max(length, 0) + gap) / (side + gap)
 }
