@@ -3,7 +3,7 @@
 import ./axis { Detail }
 import ./bound { job_bound }
 import ./budget { Budget, OutOfSteps }
-import ./job { Job, Mirror }
+import ./job { Arrangement, Job, Mirror }
 import ./pattern { Pattern, fill, keep_better, plain_grid }
 import ./search { Table }
 import ./tiles { room_of, tiles_of }
@@ -21,9 +21,13 @@ pub type Answer {
   claim @pattern.yields_to_grids()
 
 // The most copies by which any other arrangement could beat the pattern.
-pub fn Answer.shortfall(self) -> Size {
-  claim @pattern.size() + result == @upper_bound
+pub fn Answer.shortfall(self) -> Int {
+  claim never panics
+  claim result >= 0 and @pattern.size() + result == @upper_bound
 
+  proof pattern.blocks_keep_the_rules(@pattern)
+  spec found = Arrangement { copies: @pattern.placements() }
+  prove @pattern.job.allows(found.copies)
   @upper_bound - @pattern.count()
 }
 

@@ -7,7 +7,9 @@
 
 part proofs/bound
 
-import ./job { Arrangement, Job, Placement }
+must not panic
+
+import ./job { Arrangement, Job, Placement, max_length }
 import ./mix { Part, best_mix, mix_is_within, no_mix_beats }
 import ./stripes { Box, Layout, have_sides, is_packing, most_pieces }
 import ./tiles { Pitch, Span, Tiles, room_of, tiles_of }
@@ -16,7 +18,7 @@ import ./tiles { Pitch, Span, Tiles, room_of, tiles_of }
 pub data Scale { a: Pitch, b: Pitch }
 
 pub fn job_bound(job: Job) -> Int {
-  claim job.nothing_beats(result)
+  claim result >= 0 and job.nothing_beats(result)
 
   (room, tiles) = (room_of(job), tiles_of(job))
   bound = upper_bound(room.width, room.height, tiles, scales_for(tiles))
@@ -33,15 +35,15 @@ pub fn job_bound(job: Job) -> Int {
 
 // Every scale gives a true bound, so the choice of them only affects how tight it is.
 pub fn upper_bound(width: Span, height: Span, tiles: Tiles, scales: [Scale]) -> Int {
+  claim result >= 0
   claim every layout: Layout {
     if are_tiles_in(layout.boxes, width, height, tiles) { layout.boxes.size <= result }
   }
 
   usable = tiles.that_fit(width, height)
 
-  var bound = bound_at(width, height, usable, Scale { a: 1, b: 1 })
-    else panic("a line has no more tiles than its length")
-
+  // A line has no more tiles than its length, so the smallest scale is never too large.
+  var bound = bound_at(width, height, usable, Scale { a: 1, b: 1 }) else never
   for scale in scales {
     if bound_at(width, height, usable, scale) is some(other) { bound = min(bound, other) }
   }
@@ -51,6 +53,8 @@ pub fn upper_bound(width: Span, height: Span, tiles: Tiles, scales: [Scale]) -> 
 
 // Returns none if the new rectangle would be too large to count in.
 fn bound_at(width: Span, height: Span, tiles: Tiles, scale: Scale) -> Int? {
+  claim if scale.a == 1 and scale.b == 1 { result is not none }
+  claim if result is some(bound) { bound >= 0 }
   claim if result is some(bound) {
     every layout: Layout {
       if are_tiles_in(layout.boxes, width, height, tiles) { layout.boxes.size <= bound }
@@ -88,6 +92,7 @@ data Line { first: Part, second: Part }
 
 fn Line.rescale(self, length: Span) -> Span? {
   claim if result is some(new_length) { new_length >= @moved(length) }
+  claim if @first.worth == 1 and @second.worth == 1 { result is not none }
 
   worth = best_mix(length, @first, @second).worth
   proof moved_is_a_mix(self, length, worth, length, 0, 0)
@@ -118,6 +123,14 @@ const steps_tried_per_run = 16
 fn add_ratios(edit scales: List<Scale>, a: Pitch, b: Pitch) {
   var dividend: Int = a, divisor: Int = b, before = (0, 1), last = (1, 0)
   while divisor > 0 {
+    // So no ratio on the way has larger terms than a and b.
+    invariant a == last.0 * dividend + before.0 * divisor
+    invariant b == last.1 * dividend + before.1 * divisor
+    invariant 0 <= before.0 <= a and 0 <= last.0 <= a and before.0 + last.0 >= 1
+    invariant 0 <= before.1 <= b and 0 <= last.1 <= b and before.1 + last.1 >= 1
+    invariant 1 <= dividend <= 2 * max_length and 0 <= divisor <= 2 * max_length
+    decreases divisor
+
     run = dividend / divisor
     for step in steps_to_try(run) {
       _ = scales.push_unique(Scale { a: before.0 + step * last.0, b: before.1 + step * last.1 })
@@ -128,7 +141,9 @@ fn add_ratios(edit scales: List<Scale>, a: Pitch, b: Pitch) {
   }
 }
 
-fn steps_to_try(run: Int) -> List<Int> {
+fn steps_to_try(run: Span) -> List<Int> {
+  claim every step in result { 1 <= step <= run }
+
   var steps = List.filled_by(min(run, steps_tried_per_run), at => at + 1)
   if run > steps_tried_per_run { steps.push(run) }
   steps

@@ -1,5 +1,7 @@
 // Counts the search's work. Each piece of work is paid for before it's done.
 
+must not panic
+
 pub type Budget { pub readonly limit: Int, pub readonly spent: Int }
   claim 0 <= @spent <= @limit
 
@@ -24,6 +26,7 @@ pub fn Budget.spend(edit self, steps: Int) fails OutOfSteps {
 
 // Memory costs a step for each byte, so a budget also limits how much a search allocates.
 pub fn Budget.spend_on_memory(edit self, items: Int, bytes_each: Int) fails OutOfSteps {
+  require items >= 0, bytes_each >= 0
   claim @limit == old @limit
 
   // No budget covers a cost that's too large for an Int.

@@ -1,7 +1,9 @@
 // Cuts the room into regions, each of which will hold a plain grid. The regions are proved never to
-// overlap, whichever cuts are made, so a search can choose cuts without any proof of its own.
+// overlap, whichever cuts are made, so a search only has to show that each cut fits its region.
 
-import ./tiles { Rect, Span }
+must not panic
+
+import ./tiles { Rect, Span, total_area }
 
 // Each distance is from the top left corner of the region that's cut.
 pub type Cut = vertical(Span) | horizontal(Span) | pinwheel(Hub)
@@ -16,8 +18,17 @@ pub type Cut = vertical(Span) | horizontal(Span) | pinwheel(Hub)
 //          +----+----------+
 pub data Hub { left: Span, right: Span, top: Span, bottom: Span }
 
+pub fn Cut.fits(self, width: Int, height: Int) -> Bool {
+  match self {
+    :vertical(x) => x <= width
+    :horizontal(y) => y <= height
+    :pinwheel(hub) => hub.left <= hub.right <= width and hub.top <= hub.bottom <= height
+  }
+}
+
 pub type Division { pub readonly room: Rect, pub readonly regions: List<Rect> }
   claim @room.is_divided_into(@regions)
+  claim total_area(@regions) <= @room.area()
 
 pub fn Division.new(room: Rect) -> Division {
   claim result.room == room and result.regions == [room]
@@ -27,13 +38,17 @@ pub fn Division.new(room: Rect) -> Division {
 
 // Gives up whatever lies outside the given size, at a region's right and bottom.
 pub fn Division.trim(edit self, at: Size, width: Span, height: Span) {
+  require at < @regions.size and width <= @regions[at].width and height <= @regions[at].height
   claim @room == old @room
+  claim @regions == (old @regions).with_item_at(at, Rect { ..(old @regions)[at], width, height })
 
   @regions[at] = piece(@regions[at], 0, width, 0, height)
 }
 
 // Replaces a region with its first piece, and adds the other pieces at the end of the list.
 pub fn Division.cut(edit self, at: Size, cut: Cut) {
+  require at < @regions.size and cut.fits(@regions[at].width, @regions[at].height)
+
   spec pieces_made = pieces_of(old @regions[at], cut)
   claim @room == old @room
   claim @regions == (old @regions).with_item_at(at, pieces_made[0]) + pieces_made[1..]
@@ -44,7 +59,9 @@ pub fn Division.cut(edit self, at: Size, cut: Cut) {
 }
 
 fn pieces_of(whole: Rect, cut: Cut) -> List<Rect> {
-  claim whole.is_divided_into(result)
+  require cut.fits(whole.width, whole.height)
+  claim result.size >= 2 and whole.is_divided_into(result)
+  claim total_area(result) == whole.area()
 
   (width, height) = (whole.width, whole.height)
   match cut {

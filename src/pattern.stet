@@ -2,6 +2,8 @@
 
 part proofs/pattern
 
+must not panic
+
 import ./division { Division }
 import ./job { Job, Mirror, Placement }
 import ./tiles { Rect, Span, room_of, tile_of, tiles_of }
@@ -30,6 +32,7 @@ pub type Pattern { pub readonly job: Job, pub readonly blocks: List<Block> }
   claim every i in 0..@blocks.size {
     every j in 0..i { @blocks[i].avoids(@job, @blocks[j]) }
   }
+  claim @size() <= room_of(@job).area()  // So the count fits in an Int.
 
 // Fills the sheet with its best plain grid.
 pub fn plain_grid(job: Job) -> Pattern {
@@ -53,6 +56,11 @@ pub fn fill(job: Job, division: Division) -> Pattern {
     invariant every block in blocks {
       every later in at..division.regions.size { block.is_outside(job, division.regions[later]) }
     }
+
+    invariant blocks.sum(block => block.columns * block.rows)
+      == tiles_of(job).count_in(division.regions[..at])
+    invariant tiles_of(job).count_in(division.regions[..at])
+      <= tiles.total_area(division.regions[..at])
 
     block = grid_in(job, region)
     if block.count() > 0 { blocks.push(block) }
@@ -87,7 +95,15 @@ fn grid_in(job: Job, region: Rect) -> Block {
 pub fn Pattern.count(self) -> Int {
   claim result == @size()
 
-  @blocks.sum(block => block.count())
+  var count = 0
+  for at, block in @blocks {
+    invariant count == @blocks[..at].sum(done => done.columns * done.rows)
+
+    prove count + block.count() <= @size()
+    count += block.count()
+  }
+
+  count
 }
 
 // Lists every copy, block by block and then row by row.
@@ -134,6 +150,8 @@ pub fn Pattern.mirrored(self, mirror: Mirror) -> Pattern {
 }
 
 fn Block.mirrored(self, job: Job, mirror: Mirror) -> Block {
+  proved require @is_in(job, room_of(job))
+
   (room, tile) = (room_of(job), tile_of(job, @is_turned))
   to_right = room.x + room.width - (@x + @columns * tile.width)
   below = room.y + room.height - (@y + @rows * tile.height)

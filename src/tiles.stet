@@ -14,7 +14,8 @@ pub data Tile { width: Pitch, height: Pitch, is_turned: Bool }
 // The ways that a copy can lie. If there's only one, it's here twice.
 pub data Tiles { first: Tile, second: Tile }
 
-pub data Rect { x: Int, y: Int, width: Span, height: Span }
+pub data Rect { x: Span, y: Span, width: Span, height: Span }
+  where x + width <= 2 * max_length, y + height <= 2 * max_length
 
 pub fn tile_of(job: Job, is_turned: Bool) -> Tile {
   (width, height) = if is_turned {
@@ -42,6 +43,8 @@ pub fn tiles_of(job: Job) -> Tiles {
 
 // The number of these tiles in a plain grid of the given size.
 pub fn Tile.grid_count(self, width: Span, height: Span) -> Int {
+  claim 0 <= result <= width * height
+
   (width / @width) * (height / @height)
 }
 
@@ -70,6 +73,10 @@ pub fn Tiles.grid_count(self, width: Span, height: Span) -> Int {
 pub spec fn Tiles.count_in(self, regions: [Rect]) -> Int {
   regions.sum(region => @grid_count(region.width, region.height))
 }
+
+pub spec fn Rect.area(self) -> Int { @width * @height }
+
+pub spec fn total_area(regions: [Rect]) -> Int { regions.sum(region => region.area()) }
 
 pub spec fn Rect.contains(self, inner: Rect) -> Bool {
   @x <= inner.x

@@ -3,6 +3,8 @@
 
 part proofs/two_grids
 
+must not panic
+
 import ./division { Division }
 import ./job { Job }
 import ./mix { Part, best_mix, mix_is_within, no_mix_beats }
