@@ -4,8 +4,11 @@
 // Fewer positions than that are needed: a cut loses nothing by moving on to the last such sum that
 // still leaves the same sum on its other side. Scheithauer and Terno call these raster points.
 
+must not panic
+
 import ./budget { Budget }
 import ./tiles { Pitch, Span }
+import ./job { max_length }
 
 // A rough axis only has the positions with a run of just one side before them or after them. Their
 // number grows in step with the length, where a full axis's grows with its square.
@@ -18,6 +21,8 @@ pub type Axis {
   // rests[whole][cut] is the index of the longest piece that fits between those two positions.
   pub readonly rests: List<List<u32>>,
 }
+  claim rise_from_zero(@positions) and @rests.size == @positions.size <= 2 * max_length + 1
+  claim every whole, rests in @rests { are_rests(@positions, whole, rests) }
 
 pub fn Axis.new(length: Span, a: Pitch, b: Pitch, detail: Detail, edit budget: Budget) -> Axis {
   claim budget.limit == old budget.limit
@@ -28,6 +33,7 @@ pub fn Axis.new(length: Span, a: Pitch, b: Pitch, detail: Detail, edit budget: B
     :full => raster_points(length, sums)
   }
 
+  proof positions_are_few(positions, positions.size - 1)
   budget.spend_on_memory(positions.size * (positions.size + 1) / 2, 4)
   Axis {
     positions,
@@ -36,21 +42,34 @@ pub fn Axis.new(length: Span, a: Pitch, b: Pitch, detail: Detail, edit budget: B
 }
 
 // The index of the longest piece that fits in this length.
-pub fn Axis.index_within(self, length: Span) -> Size { last_within(@positions, length) }
+pub fn Axis.index_within(self, length: Span) -> Size {
+  claim result < @positions.size and @positions[result] <= length
 
-fn last_within(positions: [Span], length: Int) -> Size {
+  last_within(@positions, length)
+}
+
+fn last_within(positions: [Span], length: Span) -> Size {
+  proved require never_fall_from_zero(positions)
+  claim result < positions.size and positions[result] <= length
+  claim every at in result + 1..positions.size { positions[at] > length }
+
   positions.partition_point(position => position <= length) - 1
 }
 
 // Lists each sum of any number of a's and b's once, in order.
 fn sums_up_to(length: Span, a: Pitch, b: Pitch, edit budget: Budget) -> List<Span> {
   claim budget.limit == old budget.limit
+  claim if succeeds {
+    never_fall_from_zero(result) and every sum in result { sum <= length }
+  }
 
   // With any more of the longer side, a sum would repeat one that uses the shorter side instead.
   (short, long) = (min(a, b), max(a, b))
   most_long = min(length / long, short / short.gcd(long) - 1)
   var sums = List<Span>()
-  for longs in 0..=most_long {
+  for longs in 0..most_long + 1 {
+    invariant (longs == 0 or sums.has(0)) and every sum in sums { sum <= length }
+
     // This also pays for sorting each sum, and for finding its raster point.
     budget.spend_on_memory((length - longs * long) / short + 1, 64)
     for sum in longs * long..=length by short { sums.push(sum) }
@@ -61,13 +80,27 @@ fn sums_up_to(length: Span, a: Pitch, b: Pitch, edit budget: Budget) -> List<Spa
 }
 
 fn raster_points(length: Span, sums: [Span]) -> List<Span> {
+  proved require never_fall_from_zero(sums) and every sum in sums { sum <= length }
+  claim rise_from_zero(result)
+
   var points: List<Span> = [0]
-  for sum in reverse sums { points.push(sums[last_within(sums, length - sum)]) }
+  for at, sum in reverse sums {
+    invariant never_fall_from_zero(points)
+    invariant every point in points {
+      point == 0 or (at < sums.size and sums.has(point) and point <= length - sums[at])
+    }
+
+    points.push(sums[last_within(sums, length - sum)])
+  }
+
   points.dedup()
   points
 }
 
 fn rough_points(length: Span, sums: [Span], a: Pitch, b: Pitch) -> List<Span> {
+  proved require never_fall_from_zero(sums)
+  claim rise_from_zero(result)
+
   var points = List<Span>()
   for side in [a, b] {
     for run in 0..=length by side {
@@ -84,13 +117,55 @@ fn rough_points(length: Span, sums: [Span], a: Pitch, b: Pitch) -> List<Span> {
 
 // For each position, the index of the longest piece that fits between it and the last one.
 fn rests_of(positions: [Span]) -> List<u32> {
+  proved require rise_from_zero(positions) and positions.size <= 2 * max_length + 1
+  claim are_rests(positions, positions.size - 1, result)
+
   var rests = List<u32>(), rest = positions.size - 1
   whole = positions[rest]
   rests.reserve(positions.size)
-  for position in positions {
-    while position + positions[rest] > whole { rest -= 1 }
+  for at, position in positions {
+    invariant 0 <= rest < positions.size and rests.size == at
+    invariant every cut, found in rests {
+      found < positions.size and positions[cut] + positions[found] <= whole
+    }
+
+    while position + positions[rest] > whole {
+      invariant 0 <= rest < positions.size
+      decreases rest
+
+      rest -= 1
+    }
+
     rests.push(u32(rest))
   }
 
   rests
+}
+
+// The rest of this file is for the claims.
+
+pub spec fn rise_from_zero(positions: [Span]) -> Bool {
+  positions.size > 0 and positions[0] == 0 and every j in 0..positions.size {
+    every i in 0..j { positions[i] < positions[j] }
+  }
+}
+
+spec fn never_fall_from_zero(positions: [Span]) -> Bool {
+  positions.size > 0 and positions[0] == 0 and every j in 0..positions.size {
+    every i in 0..j { positions[i] <= positions[j] }
+  }
+}
+
+// There's a rest for each cut up to the whole, and the two pieces fit in it together.
+pub spec fn are_rests(positions: [Span], whole: Int, rests: [u32]) -> Bool {
+  0 <= whole < positions.size and rests.size == whole + 1 and every cut, rest in rests {
+    rest <= whole and positions[cut] + positions[rest] <= positions[whole]
+  }
+}
+
+proof fn positions_are_few(positions: [Span], at: Int) {
+  require rise_from_zero(positions), 0 <= at < positions.size
+  claim at <= positions[at]
+
+  if at > 0 { positions_are_few(positions, at - 1) }
 }
