@@ -3,6 +3,8 @@
 
 pub module
 
+must not panic
+
 import ./src/answer
 import ./src/job
 import ./src/pattern

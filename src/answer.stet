@@ -22,7 +22,6 @@ pub type Answer {
 
 // The most copies by which any other arrangement could beat the pattern.
 pub fn Answer.shortfall(self) -> Int {
-  claim never panics
   claim result >= 0 and @pattern.size() + result == @upper_bound
 
   proof pattern.blocks_keep_the_rules(@pattern)
@@ -51,6 +50,7 @@ pub fn Answer.mirror_images(self) -> List<Pattern> {
 }
 
 pub fn solve(job: Job, limit: Int) -> Answer {
+  require limit >= 0
   claim result.pattern.job == job
   claim 0 <= result.steps <= limit
 

@@ -4,8 +4,6 @@
 // Fewer positions than that are needed: a cut loses nothing by moving on to the last such sum that
 // still leaves the same sum on its other side. Scheithauer and Terno call these raster points.
 
-must not panic
-
 import ./budget { Budget }
 import ./tiles { Pitch, Span }
 import ./job { max_length }

@@ -7,8 +7,6 @@
 
 part proofs/bound
 
-must not panic
-
 import ./job { Arrangement, Job, Placement, max_length }
 import ./mix { Part, best_mix, mix_is_within, no_mix_beats }
 import ./stripes { Box, Layout, have_sides, is_packing, most_pieces }
@@ -109,6 +107,8 @@ pub spec fn are_tiles_in(boxes: [Box], width: Int, height: Int, tiles: Tiles) ->
 // The scales to try: ratios of small numbers that close in on the ratio of the tiles' lengths.
 // They're often tighter than the true lengths, since they allow the same lines with less slack.
 pub fn scales_for(tiles: Tiles) -> List<Scale> {
+  claim result.size <= most_scales
+
   var scales = List<Scale>()
   add_ratios(edit scales, tiles.first.width, tiles.second.width)
   add_ratios(edit scales, tiles.second.height, tiles.first.height)
@@ -118,9 +118,16 @@ pub fn scales_for(tiles: Tiles) -> List<Scale> {
 // A ratio such as a million to one has a million steps in one run, and few of them help.
 const steps_tried_per_run = 16
 
+// Every two runs at least halve the divisor, which starts below 2^31.
+const most_runs = 62
+pub const most_scales = 2 * most_runs * (steps_tried_per_run + 1)
+
 // Walks down the Stern-Brocot tree to a / b, with a run of steps for each term of its continued
 // fraction.
 fn add_ratios(edit scales: List<Scale>, a: Pitch, b: Pitch) {
+  claim scales.size <= old scales.size + most_scales / 2
+
+  proof runs_are_few(a, b, 31)
   var dividend: Int = a, divisor: Int = b, before = (0, 1), last = (1, 0)
   while divisor > 0 {
     // So no ratio on the way has larger terms than a and b.
@@ -129,6 +136,8 @@ fn add_ratios(edit scales: List<Scale>, a: Pitch, b: Pitch) {
     invariant 0 <= before.0 <= a and 0 <= last.0 <= a and before.0 + last.0 >= 1
     invariant 0 <= before.1 <= b and 0 <= last.1 <= b and before.1 + last.1 >= 1
     invariant 1 <= dividend <= 2 * max_length and 0 <= divisor <= 2 * max_length
+    invariant scales.size + (steps_tried_per_run + 1) * runs_in(dividend, divisor)
+      <= old scales.size + most_scales / 2
     decreases divisor
 
     run = dividend / divisor
@@ -142,7 +151,7 @@ fn add_ratios(edit scales: List<Scale>, a: Pitch, b: Pitch) {
 }
 
 fn steps_to_try(run: Span) -> List<Int> {
-  claim every step in result { 1 <= step <= run }
+  claim result.size <= steps_tried_per_run + 1 and every step in result { 1 <= step <= run }
 
   var steps = List.filled_by(min(run, steps_tried_per_run), at => at + 1)
   if run > steps_tried_per_run { steps.push(run) }

@@ -1,7 +1,5 @@
 // Counts the search's work. Each piece of work is paid for before it's done.
 
-must not panic
-
 pub type Budget { pub readonly limit: Int, pub readonly spent: Int }
   claim 0 <= @spent <= @limit
 

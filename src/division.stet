@@ -1,8 +1,6 @@
 // Cuts the room into regions, each of which will hold a plain grid. The regions are proved never to
 // overlap, whichever cuts are made, so a search only has to show that each cut fits its region.
 
-must not panic
-
 import ./tiles { Rect, Span, total_area }
 
 // Each distance is from the top left corner of the region that's cut.
@@ -23,6 +21,15 @@ pub fn Cut.fits(self, width: Int, height: Int) -> Bool {
     :vertical(x) => x <= width
     :horizontal(y) => y <= height
     :pinwheel(hub) => hub.left <= hub.right <= width and hub.top <= hub.bottom <= height
+  }
+}
+
+// Whether the cut fits, and each of its pieces is smaller than the whole.
+pub spec fn Cut.shrinks(self, width: Int, height: Int) -> Bool {
+  match self {
+    :vertical(x) => 0 < x < width and height > 0
+    :horizontal(y) => 0 < y < height and width > 0
+    :pinwheel(hub) => 0 < hub.left < hub.right < width and hub.top < hub.bottom <= height
   }
 }
 

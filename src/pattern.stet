@@ -2,8 +2,6 @@
 
 part proofs/pattern
 
-must not panic
-
 import ./division { Division }
 import ./job { Job, Mirror, Placement }
 import ./tiles { Rect, Span, room_of, tile_of, tiles_of }

@@ -2,11 +2,13 @@
 //
 // The table always describes a pattern, so the search can stop wherever its budget runs out.
 
+part proofs/search
+
 import ./axis { Axis, Detail }
-import ./bound { Scale, scales_for, upper_bound }
+import ./bound { Scale, most_scales, scales_for, upper_bound }
 import ./budget { Budget }
 import ./division { Cut, Division, Hub }
-import ./tiles { Rect, Tiles }
+import ./tiles { Rect, Span, Tiles }
 
 const bytes_per_piece = 64
 
@@ -24,6 +26,8 @@ pub type Table {
   blocks: List<List<Int>>,  // How many plain grids that takes, including any empty ones.
   cuts: List<List<Cut?>>,   // The cut that gave that count, or none for a plain grid.
 }
+  claim @scales.size <= most_scales
+  claim are_sound(@xs.positions, @ys.positions, @counts, @blocks, @cuts)
 
 // Starts with a plain grid in every piece.
 pub fn Table.new(room: Rect, tiles: Tiles, detail: Detail, edit budget: Budget) -> Table {
@@ -43,10 +47,11 @@ pub fn Table.new(room: Rect, tiles: Tiles, detail: Detail, edit budget: Budget) 
 //
 // It stops early once the room holds `enough` copies.
 pub fn Table.improve(edit self, enough: Int, edit budget: Budget) {
+  claim @has_axes_of(old self)
   claim budget.limit == old budget.limit
 
   (last_i, last_j) = (@xs.positions.size - 1, @ys.positions.size - 1)
-  var settled = 0, reach = 0
+  var settled: i128 = 0, reach: i128 = 0
   loop {
     for i in 1..=last_i {
       for j in 1..=last_j {
@@ -65,24 +70,34 @@ pub fn Table.improve(edit self, enough: Int, edit budget: Budget) {
 
 // This is smaller for every part of a piece. So once a sweep has tried pinwheels in a piece, its
 // parts are all settled, and so is it.
-fn pinwheel_effort(i: Size, j: Size) -> Int { i * i * j }
+fn pinwheel_effort(i: Span, j: Span) -> i128 { i128(i * i) * j }
 
 // A split past the middle would only swap the two pieces of an earlier one. Many splits tie, and
 // taking the first would slice a plain grid into strips, so the one with the fewest blocks wins.
 fn Table.try_splits(edit self, i: Size, j: Size, edit budget: Budget) {
+  proved require @has_piece(i, j) and i > 0 and j > 0
+  claim @has_axes_of(old self)
   claim budget.limit == old budget.limit
 
   budget.spend(i + j)
   var best = Choice { count: @counts[i][j], blocks: @blocks[i][j], cut: @cuts[i][j] }
-  for x, rest in @xs.rests[i] {
+  for x in 1..i {
+    invariant @suits(i, j, best)
+
+    rest = @xs.rests[i][x]
     if x > rest { break }
+    proof vertical_split_suits(self, i, j, x, rest)
     count = @counts[x][j] + @counts[rest][j]
     if count < best.count { continue }
     best.offer(count, @blocks[x][j] + @blocks[rest][j], :vertical(@xs.positions[x]))
   }
 
-  for y, rest in @ys.rests[j] {
+  for y in 1..j {
+    invariant @suits(i, j, best)
+
+    rest = @ys.rests[j][y]
     if y > rest { break }
+    proof horizontal_split_suits(self, i, j, y, rest)
     count = @counts[i][y] + @counts[i][rest]
     if count < best.count { continue }
     best.offer(count, @blocks[i][y] + @blocks[i][rest], :horizontal(@ys.positions[y]))
@@ -101,6 +116,9 @@ fn Choice.offer(edit self, count: Int, blocks: Int, cut: Cut) {
 }
 
 fn Table.record(edit self, i: Size, j: Size, choice: Choice) {
+  proved require @has_piece(i, j) and @suits(i, j, choice)
+  claim @has_axes_of(old self)
+
   (@counts[i][j], @blocks[i][j], @cuts[i][j]) = (choice.count, choice.blocks, choice.cut)
 }
 
@@ -110,6 +128,8 @@ data Edge { y: Size, count: Int }
 // A pinwheel's mirror image or half turn holds as many copies, so this only tries those that wind
 // one way, and whose hub is no nearer to the right side than to the left.
 fn Table.try_pinwheels(edit self, i: Size, j: Size, edit budget: Budget) {
+  proved require @has_piece(i, j)
+  claim @has_axes_of(old self)
   claim budget.limit == old budget.limit
 
   bound = @bound_of(i, j, edit budget)
@@ -126,6 +146,7 @@ fn Table.try_pinwheels(edit self, i: Size, j: Size, edit budget: Budget) {
 
 // Splits alone bring most pieces up to their bound, which then saves trying any pinwheel.
 fn Table.bound_of(self, i: Size, j: Size, edit budget: Budget) -> Int {
+  proved require @has_piece(i, j)
   claim budget.limit == old budget.limit
 
   (width, height) = (@xs.positions[i], @ys.positions[j])
@@ -149,6 +170,8 @@ fn Table.better_pinwheel(
   edit tops: List<Edge>,  // Scratch space, which saves an allocation for each call.
   edit budget: Budget,
 ) -> Choice? {
+  proved require @has_piece(i, j) and 0 < left < right < i
+  claim if succeeds and result is some(choice) { @suits(i, j, choice) }
   claim budget.limit == old budget.limit
 
   budget.spend(2 * j)
@@ -160,6 +183,10 @@ fn Table.better_pinwheel(
   tops.clear()
   var most = -1
   for y in 0..j {
+    invariant every top in tops {
+      top.y < j and top.count == top_left[top.y] + bottom_left[below[top.y]]
+    }
+
     count = top_left[y] + bottom_left[below[y]]
     if count <= most { continue }
     most = count
@@ -169,19 +196,29 @@ fn Table.better_pinwheel(
   var best = @counts[i][j], best_edges: (Size, Size)? = none
   most = -1
   for y in reverse 1..j + 1 {
+    invariant if best_edges is some((top, bottom)) {
+      top < bottom <= j and best == @in_pinwheel(@counts, i, j, left, right, top, bottom)
+    }
+
     outer = top_right[y] + bottom_right[below[y]]
     if outer <= most { continue }
     most = outer
     budget.spend(tops.size)
     above = @ys.rests[y]
     for top in tops {
+      invariant if best_edges is some((upper, bottom)) {
+        upper < bottom <= j and best == @in_pinwheel(@counts, i, j, left, right, upper, bottom)
+      }
+
       if top.y >= y { break }
+      proof pinwheel_suits(self, i, j, left, right, top.y, y)
       count = top.count + outer + middle[above[top.y]]
       if count > best { (best, best_edges) = (count, (top.y, y)) }
     }
   }
 
   (top, bottom) = try best_edges
+  proof pinwheel_suits(self, i, j, left, right, top, bottom)
   blocks = @blocks[right][top]
     + @blocks[across[right]][bottom]
     + @blocks[across[left]][below[bottom]]

@@ -3,8 +3,6 @@
 
 part proofs/two_grids
 
-must not panic
-
 import ./division { Division }
 import ./job { Job }
 import ./mix { Part, best_mix, mix_is_within, no_mix_beats }

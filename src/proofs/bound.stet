@@ -1,5 +1,5 @@
 // Why a job's copies make a packing of tiles, and why that can be moved into the rescaled
-// rectangle.
+// rectangle. Last, why there are few scales to try.
 
 part of bound
 
@@ -122,5 +122,26 @@ proof fn moving_keeps_packing(boxes: [Box], width: Int, height: Int, across: Lin
     moved[i].right <= across.moved(width) and moved[i].bottom <= down.moved(height)
   } by {
     moved_box_ends_before(boxes[i], across, down, width, height)
+  }
+}
+
+// The number of terms in a ratio's continued fraction.
+spec fn runs_in(dividend: Int, divisor: Int) -> Int {
+  require dividend >= 0
+  decreases max(divisor, 0)
+  claim result >= 0
+
+  if divisor <= 0 { 0 } else { 1 + runs_in(divisor, dividend % divisor) }
+}
+
+proof fn runs_are_few(dividend: Int, divisor: Int, bits: Int) {
+  require dividend >= 0, bits >= 0, 0 <= divisor < 1 << bits
+  decreases bits
+  claim runs_in(dividend, divisor) <= 2 * bits
+
+  if divisor > 0 and dividend % divisor > 0 {
+    next = dividend % divisor
+    prove 2 * (divisor % next) < divisor
+    runs_are_few(next, divisor % next, bits - 1)
   }
 }

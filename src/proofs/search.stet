@@ -1,0 +1,144 @@
+// Why each cut in the table fits its piece, and why no sum of its entries overflows.
+
+part of search
+
+// Whether these can be the table's entries for a piece of this size. The area limits both numbers.
+// A pinwheel can have two empty pieces, each of which counts as a block.
+spec fn is_sound(width: Int, height: Int, count: Int, blocks: Int, cut: Cut?) -> Bool {
+  0 <= count <= width * height
+    and 1 <= blocks <= max(2 * width * height - 1, 1)
+    and if cut is some(made) { made.shrinks(width, height) }
+}
+
+spec fn has_shape<T: Exact>(entries: [List<T>], xs: [Span], ys: [Span]) -> Bool {
+  entries.size == xs.size and every column in entries { column.size == ys.size }
+}
+
+spec fn are_sound(
+  xs: [Span],
+  ys: [Span],
+  counts: [List<Int>],
+  blocks: [List<Int>],
+  cuts: [List<Cut?>],
+) -> Bool {
+  has_shape(counts, xs, ys)
+    and has_shape(blocks, xs, ys)
+    and has_shape(cuts, xs, ys)
+    and every i in 0..xs.size {
+      every j in 0..ys.size {
+        is_sound(xs[i], ys[j], counts[i][j], blocks[i][j], cuts[i][j])
+      }
+    }
+}
+
+spec fn Table.has_piece(self, i: Int, j: Int) -> Bool {
+  0 <= i < @xs.positions.size and 0 <= j < @ys.positions.size
+}
+
+spec fn Table.has_axes_of(self, other: Table) -> Bool { @xs == other.xs and @ys == other.ys }
+
+spec fn Table.suits(self, i: Int, j: Int, choice: Choice) -> Bool {
+  @has_piece(i, j)
+    and is_sound(@xs.positions[i], @ys.positions[j], choice.count, choice.blocks, choice.cut)
+}
+
+// A piece's entries are within the limits of any area that it fits in.
+proof fn piece_is_within(table: Table, i: Int, j: Int, width: Int, height: Int) {
+  require table.has_piece(i, j), table.xs.positions[i] <= width, table.ys.positions[j] <= height
+  claim 0 <= table.counts[i][j] <= width * height
+  claim 1 <= table.blocks[i][j] <= max(2 * width * height - 1, 1)
+
+  prove table.xs.positions[i] * table.ys.positions[j] <= width * height
+}
+
+proof fn vertical_split_suits(table: Table, i: Int, j: Int, x: Int, rest: Int) {
+  require table.has_piece(i, j), 0 < x < i, j > 0, rest == table.xs.rests[i][x]
+
+  spec xs = table.xs.positions
+  spec ys = table.ys.positions
+  claim is_sound(
+    xs[i],
+    ys[j],
+    table.counts[x][j] + table.counts[rest][j],
+    table.blocks[x][j] + table.blocks[rest][j],
+    :vertical(xs[x]),
+  )
+
+  piece_is_within(table, x, j, xs[x], ys[j])
+  piece_is_within(table, rest, j, xs[i] - xs[x], ys[j])
+}
+
+proof fn horizontal_split_suits(table: Table, i: Int, j: Int, y: Int, rest: Int) {
+  require table.has_piece(i, j), 0 < y < j, i > 0, rest == table.ys.rests[j][y]
+
+  spec xs = table.xs.positions
+  spec ys = table.ys.positions
+  claim is_sound(
+    xs[i],
+    ys[j],
+    table.counts[i][y] + table.counts[i][rest],
+    table.blocks[i][y] + table.blocks[i][rest],
+    :horizontal(ys[y]),
+  )
+
+  piece_is_within(table, i, y, xs[i], ys[y])
+  piece_is_within(table, i, rest, xs[i], ys[j] - ys[y])
+}
+
+// Adds up the entries for a pinwheel's five pieces.
+spec fn Table.in_pinwheel(
+  self,
+  entries: [List<Int>],
+  i: Int,
+  j: Int,
+  left: Int,
+  right: Int,
+  top: Int,
+  bottom: Int,
+) -> Int {
+  require @has_piece(i, j), 0 <= left <= right <= i, 0 <= top <= bottom <= j
+  require has_shape(entries, @xs.positions, @ys.positions)
+
+  (across, below) = (@xs.rests[i], @ys.rests[j])
+  entries[right][top]
+    + entries[across[right]][bottom]
+    + entries[across[left]][below[bottom]]
+    + entries[left][below[top]]
+    + entries[@xs.rests[right][left]][@ys.rests[bottom][top]]
+}
+
+proof fn pinwheel_suits(
+  table: Table,
+  i: Int,
+  j: Int,
+  left: Int,
+  right: Int,
+  top: Int,
+  bottom: Int,
+) {
+  require table.has_piece(i, j), 0 < left < right < i, 0 <= top < bottom <= j
+
+  spec xs = table.xs.positions
+  spec ys = table.ys.positions
+  spec hub = Hub { left: xs[left], right: xs[right], top: ys[top], bottom: ys[bottom] }
+  claim is_sound(
+    xs[i],
+    ys[j],
+    table.in_pinwheel(table.counts, i, j, left, right, top, bottom),
+    table.in_pinwheel(table.blocks, i, j, left, right, top, bottom),
+    :pinwheel(hub),
+  )
+
+  (width, height, across, below) = (xs[i], ys[j], table.xs.rests[i], table.ys.rests[j])
+  piece_is_within(table, right, top, hub.right, hub.top)
+  piece_is_within(table, across[right], bottom, width - hub.right, hub.bottom)
+  piece_is_within(table, across[left], below[bottom], width - hub.left, height - hub.bottom)
+  piece_is_within(table, left, below[top], hub.left, height - hub.top)
+  piece_is_within(
+    table,
+    table.xs.rests[right][left],
+    table.ys.rests[bottom][top],
+    hub.right - hub.left,
+    hub.bottom - hub.top,
+  )
+}
