@@ -4,6 +4,7 @@
 pub module
 
 must not panic
+must terminate
 
 import ./src/answer
 import ./src/job

@@ -89,3 +89,34 @@ fn piece(whole: Rect, left: Span, right: Span, top: Span, bottom: Span) -> Rect 
 
   Rect { x: whole.x + left, y: whole.y + top, width: right - left, height: bottom - top }
 }
+
+// No more passes than this are needed to finish these regions, if each pass either finishes one or
+// cuts it into smaller ones.
+pub spec fn passes_left(regions: [Rect]) -> Int {
+  claim result >= 0
+
+  regions.sum(region => max(3 * region.area() - 2, 1))
+}
+
+proof fn pieces_take_fewer_passes(whole: Rect, cut: Cut) {
+  require cut.shrinks(whole.width, whole.height)
+  claim passes_left(pieces_of(whole, cut)) < passes_left([whole])
+}
+
+// This is about trimming a region to the given size, and then cutting it.
+pub proof fn cutting_takes_a_pass(regions: [Rect], at: Int, width: Span, height: Span, cut: Cut) {
+  require 0 <= at < regions.size, width <= regions[at].width, height <= regions[at].height
+  require cut.shrinks(width, height)
+
+  spec whole = Rect { ..regions[at], width, height }
+  spec pieces = pieces_of(whole, cut)
+  spec after = regions.with_item_at(at, pieces[0]) + pieces[1..]
+  claim passes_left(after[at..]) < passes_left(regions[at..])
+
+  later = regions[at + 1..]
+  pieces_take_fewer_passes(whole, cut)
+  prove regions[at..] == [regions[at]] + later
+  prove after[at..] == [pieces[0]] + later + pieces[1..]
+  prove passes_left(after[at..]) == passes_left(later) + passes_left(pieces)
+  prove passes_left([whole]) <= passes_left([regions[at]])
+}

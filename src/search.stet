@@ -7,7 +7,7 @@ part proofs/search
 import ./axis { Axis, Detail }
 import ./bound { Scale, most_scales, scales_for, upper_bound }
 import ./budget { Budget }
-import ./division { Cut, Division, Hub }
+import ./division { Cut, Division, Hub, cutting_takes_a_pass, passes_left }
 import ./tiles { Rect, Span, Tiles }
 
 const bytes_per_piece = 64
@@ -53,6 +53,8 @@ pub fn Table.improve(edit self, enough: Int, edit budget: Budget) {
   (last_i, last_j) = (@xs.positions.size - 1, @ys.positions.size - 1)
   var settled: i128 = 0, reach: i128 = 0
   loop {
+    decreases pinwheel_effort(last_i, last_j) - reach
+
     for i in 1..=last_i {
       for j in 1..=last_j {
         effort = pinwheel_effort(i, j)
@@ -236,9 +238,13 @@ pub fn Table.divide(self, room: Rect) -> Division {
 
   var division = Division(room), at = 0
   while at < division.regions.size {
+    decreases passes_left(division.regions[at..])
+
     region = division.regions[at]
     (i, j) = (@xs.index_within(region.width), @ys.index_within(region.height))
     if @cuts[i][j] is some(cut) {
+      proof cutting_takes_a_pass(division.regions, at, @xs.positions[i], @ys.positions[j], cut)
+
       // Without its slack, the region splits into the very pieces that the search counted.
       division.trim(at, @xs.positions[i], @ys.positions[j])
       division.cut(at, cut)
