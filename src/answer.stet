@@ -1,7 +1,7 @@
 // Runs the stages of the search in order, and keeps the best pattern.
 
 import ./axis { Detail }
-import ./bound { job_bound }
+import ./bound { job_bound, scales_for }
 import ./budget { Budget, OutOfSteps }
 import ./job { Arrangement, Job, Mirror }
 import ./pattern { Pattern, fill, keep_better, plain_grid }
@@ -75,8 +75,9 @@ fn search(edit best: Pattern, upper_bound: Int, detail: Detail, edit budget: Bud
   claim budget.limit == old budget.limit
 
   job = best.job
-  var table = Table(room_of(job), tiles_of(job), detail, edit budget), ran_out = false
+  (room, tiles) = (room_of(job), tiles_of(job))
+  var table = Table(room, tiles, scales_for(tiles), detail, edit budget), ran_out = false
   table.improve(upper_bound, edit budget) catch OutOfSteps(_) { ran_out = true }
-  keep_better(edit best, fill(job, table.divide(room_of(job))))
+  keep_better(edit best, fill(job, table.divide(room)))
   if ran_out { fail OutOfSteps {} }
 }

@@ -4,6 +4,7 @@
 // Fewer positions than that are needed: a cut loses nothing by moving on to the last such sum that
 // still leaves the same sum on its other side. Scheithauer and Terno call these raster points.
 
+import cost
 import ./budget { Budget }
 import ./tiles { Pitch, Span }
 import ./job { max_length }
@@ -23,6 +24,7 @@ pub type Axis {
   claim every whole, rests in @rests { are_rests(@positions, whole, rests) }
 
 pub fn Axis.new(length: Span, a: Pitch, b: Pitch, detail: Detail, edit budget: Budget) -> Axis {
+  claim cost.steps() <= 150 * (budget.spent - old budget.spent) + 1
   claim budget.limit == old budget.limit
 
   sums = sums_up_to(length, a, b, edit budget)
@@ -57,29 +59,37 @@ fn last_within(positions: [Span], length: Span) -> Size {
 // Lists each sum of any number of a's and b's once, in order.
 fn sums_up_to(length: Span, a: Pitch, b: Pitch, edit budget: Budget) -> List<Span> {
   claim budget.limit == old budget.limit
+  claim cost.steps() <= 32 * (budget.spent - old budget.spent) + 1
+  claim if succeeds { budget.spent - old budget.spent == 64 * result.size }
+  claim if succeeds { result.size > length / min(a, b) }
   claim if succeeds {
     never_fall_from_zero(result) and every sum in result { sum <= length }
   }
 
-  // With any more of the longer side, a sum would repeat one that uses the shorter side instead.
   (short, long) = (min(a, b), max(a, b))
-  most_long = min(length / long, short / short.gcd(long) - 1)
   var sums = List<Span>()
-  for longs in 0..most_long + 1 {
+  for longs in 0..length / long + 1 {
+    invariant budget.spent - old budget.spent == 64 * sums.size
+    invariant longs == 0 or sums.size > length / short
     invariant (longs == 0 or sums.has(0)) and every sum in sums { sum <= length }
 
+    // From here on, each sum would repeat one that uses the shorter side instead.
+    if longs > 0 and longs * long % short == 0 { break }
+
     // This also pays for sorting each sum, and for finding its raster point.
-    budget.spend_on_memory((length - longs * long) / short + 1, 64)
-    for sum in longs * long..=length by short { sums.push(sum) }
+    count = (length - longs * long) / short + 1
+    budget.spend_on_memory(count, 64)
+    for shorts in 0..count { sums.push(longs * long + shorts * short) }
   }
 
-  sums.sort_by_int(sum => sum)
+  sums.sort()
   sums
 }
 
 fn raster_points(length: Span, sums: [Span]) -> List<Span> {
   proved require never_fall_from_zero(sums) and every sum in sums { sum <= length }
   claim rise_from_zero(result)
+  claim cost.steps() <= 100 * sums.size
 
   var points: List<Span> = [0]
   for at, sum in reverse sums {
@@ -98,18 +108,28 @@ fn raster_points(length: Span, sums: [Span]) -> List<Span> {
 fn rough_points(length: Span, sums: [Span], a: Pitch, b: Pitch) -> List<Span> {
   proved require never_fall_from_zero(sums)
   claim rise_from_zero(result)
+  claim cost.steps() <= 2400 * (length / a + length / b + 3)
 
-  var points = List<Span>()
-  for side in [a, b] {
-    for run in 0..=length by side {
-      rest = sums[last_within(sums, length - run)]
-      points.extend([rest, sums[last_within(sums, length - rest)]])
-    }
-  }
-
+  var points = rough_points_for(a, length, sums)
+  points.append(rough_points_for(b, length, sums))
   points.push(0)
   points.sort()
   points.dedup()
+  points
+}
+
+// The positions with a run of this side before them or after them, in no order.
+fn rough_points_for(side: Pitch, length: Span, sums: [Span]) -> List<Span> {
+  proved require never_fall_from_zero(sums)
+  claim result.size == 2 * (length / side + 1)
+  claim cost.steps() <= 100 * result.size
+
+  var points = List<Span>()
+  for count in 0..length / side + 1 {
+    rest = sums[last_within(sums, length - count * side)]
+    points.extend([rest, sums[last_within(sums, length - rest)]])
+  }
+
   points
 }
 
@@ -117,18 +137,21 @@ fn rough_points(length: Span, sums: [Span], a: Pitch, b: Pitch) -> List<Span> {
 fn rests_of(positions: [Span]) -> List<u32> {
   proved require rise_from_zero(positions) and positions.size <= 2 * max_length + 1
   claim are_rests(positions, positions.size - 1, result)
+  claim cost.steps() <= 3 * positions.size
 
   var rests = List<u32>(), rest = positions.size - 1
   whole = positions[rest]
   rests.reserve(positions.size)
   for at, position in positions {
     invariant 0 <= rest < positions.size and rests.size == at
+    invariant cost.steps() <= at + (positions.size - rest)
     invariant every cut, found in rests {
       found < positions.size and positions[cut] + positions[found] <= whole
     }
 
     while position + positions[rest] > whole {
       invariant 0 <= rest < positions.size
+      invariant cost.steps() <= at + 1 + (positions.size - rest)
       decreases rest
 
       rest -= 1

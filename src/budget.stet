@@ -26,6 +26,7 @@ pub fn Budget.spend(edit self, steps: Int) fails OutOfSteps {
 pub fn Budget.spend_on_memory(edit self, items: Int, bytes_each: Int) fails OutOfSteps {
   require items >= 0, bytes_each >= 0
   claim @limit == old @limit
+  claim @spent == old @spent + if succeeds { items * bytes_each } else { 0 }
 
   // No budget covers a cost that's too large for an Int.
   @spend(items.checked_mul(bytes_each) else fail OutOfSteps {})

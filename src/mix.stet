@@ -1,5 +1,6 @@
 // Finds the most valuable way to fill a line with parts of two kinds.
 
+import cost
 import ./tiles { Pitch, Span }
 
 pub data Part { length: Pitch, worth: Span }
@@ -11,6 +12,7 @@ pub data Mix { firsts: Span, worth: Int }
 pub fn best_mix(line: Span, first: Part, second: Part) -> Mix {
   claim no_mix_beats(result.worth, line, first, second)
   claim result.can_be_made(line, first, second)
+  claim cost.steps() <= line / max(first.length, second.length) + 1
 
   if first.length >= second.length { return best_mix_by_longer(line, first, second) }
   mix = best_mix_by_longer(line, second, first)
@@ -20,6 +22,7 @@ pub fn best_mix(line: Span, first: Part, second: Part) -> Mix {
 fn best_mix_by_longer(line: Span, long: Part, short: Part) -> Mix {
   claim no_mix_beats(result.worth, line, long, short)
   claim result.can_be_made(line, long, short)
+  claim cost.steps() <= line / long.length + 1
 
   // short.length long parts are as long as long.length short ones, so either group can be traded
   // for the other. Some best mix has made that trade as often as it pays, so its number of long

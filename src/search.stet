@@ -4,8 +4,9 @@
 
 part proofs/search
 
+import cost
 import ./axis { Axis, Detail }
-import ./bound { Scale, most_scales, scales_for, upper_bound }
+import ./bound { Scale, most_scales, passes_per_scale, upper_bound }
 import ./budget { Budget }
 import ./division { Cut, Division, Hub, cutting_takes_a_pass, passes_left }
 import ./tiles { Rect, Span, Tiles }
@@ -29,17 +30,39 @@ pub type Table {
   claim @scales.size <= most_scales
   claim are_sound(@xs.positions, @ys.positions, @counts, @blocks, @cuts)
 
-// Starts with a plain grid in every piece.
-pub fn Table.new(room: Rect, tiles: Tiles, detail: Detail, edit budget: Budget) -> Table {
+pub fn Table.new(
+  room: Rect,
+  tiles: Tiles,
+  take scales: List<Scale>,
+  detail: Detail,
+  edit budget: Budget,
+) -> Table {
+  require scales.size <= most_scales
+  claim cost.steps() <= 150 * (budget.spent - old budget.spent) + 2
   claim budget.limit == old budget.limit
 
   xs = Axis(room.width, tiles.first.width, tiles.second.width, detail, edit budget)
   ys = Axis(room.height, tiles.first.height, tiles.second.height, detail, edit budget)
+  Table.of_grids(xs, ys, tiles, scales, edit budget)
+}
+
+// Starts with a plain grid in every piece.
+fn Table.of_grids(
+  take xs: Axis,
+  take ys: Axis,
+  tiles: Tiles,
+  take scales: List<Scale>,
+  edit budget: Budget,
+) -> Table {
+  require scales.size <= most_scales
+  claim cost.steps() <= budget.spent - old budget.spent
+  claim budget.limit == old budget.limit
+
   budget.spend_on_memory(xs.positions.size * ys.positions.size, bytes_per_piece)
   counts = xs.positions.map(width => ys.positions.map(height => tiles.grid_count(width, height)))
   blocks = List.filled(xs.positions.size, List.filled(ys.positions.size, 1))
   cuts = List.filled(xs.positions.size, List<Cut?>.filled(ys.positions.size, none))
-  Table { tiles, scales: scales_for(tiles), xs, ys, counts, blocks, cuts }
+  Table { tiles, scales, xs, ys, counts, blocks, cuts }
 }
 
 // Pinwheels cost far more than splits, so the table is swept several times, and each sweep tries
@@ -47,26 +70,39 @@ pub fn Table.new(room: Rect, tiles: Tiles, detail: Detail, edit budget: Budget) 
 //
 // It stops early once the room holds `enough` copies.
 pub fn Table.improve(edit self, enough: Int, edit budget: Budget) {
+  claim cost.steps() <= 5 * (budget.spent - old budget.spent) + 2
   claim @has_axes_of(old self)
   claim budget.limit == old budget.limit
 
   (last_i, last_j) = (@xs.positions.size - 1, @ys.positions.size - 1)
   var settled: i128 = 0, reach: i128 = 0
   loop {
+    invariant cost.steps() <= 5 * (budget.spent - old budget.spent)
     decreases pinwheel_effort(last_i, last_j) - reach
 
-    for i in 1..=last_i {
-      for j in 1..=last_j {
-        effort = pinwheel_effort(i, j)
-        if effort <= settled { continue }
-        @try_splits(i, j, edit budget)
-        if effort <= reach or (i == last_i and j == last_j) { @try_pinwheels(i, j, edit budget) }
-      }
-    }
-
+    @sweep(settled, reach, edit budget)
     if @counts[last_i][last_j] >= enough or reach >= pinwheel_effort(last_i, last_j) { return }
 
     (settled, reach) = (reach, max(reach * reach_growth, first_reach))
+  }
+}
+
+// Tries splits in each piece whose effort is above `settled`, and pinwheels too if it's in reach.
+fn Table.sweep(edit self, settled: i128, reach: i128, edit budget: Budget) {
+  claim cost.steps() <= 4 * (budget.spent - old budget.spent) + Int(fails)
+  claim if succeeds and @xs.positions.size > 1 { budget.spent > old budget.spent }
+  claim @has_axes_of(old self)
+  claim budget.limit == old budget.limit
+
+  (last_i, last_j) = (@xs.positions.size - 1, @ys.positions.size - 1)
+  for i in 1..last_i + 1 {
+    budget.spend(last_j + 1)  // Even a piece that's settled takes a step to pass over.
+    for j in 1..last_j + 1 {
+      effort = pinwheel_effort(i, j)
+      if effort <= settled { continue }
+      @try_splits(i, j, edit budget)
+      if effort <= reach or (i == last_i and j == last_j) { @try_pinwheels(i, j, edit budget) }
+    }
   }
 }
 
@@ -78,6 +114,8 @@ fn pinwheel_effort(i: Span, j: Span) -> i128 { i128(i * i) * j }
 // taking the first would slice a plain grid into strips, so the one with the fewest blocks wins.
 fn Table.try_splits(edit self, i: Size, j: Size, edit budget: Budget) {
   proved require @has_piece(i, j) and i > 0 and j > 0
+  claim cost.steps() <= budget.spent - old budget.spent
+  claim if succeeds { budget.spent >= old budget.spent + i }
   claim @has_axes_of(old self)
   claim budget.limit == old budget.limit
 
@@ -130,7 +168,8 @@ data Edge { y: Size, count: Int }
 // A pinwheel's mirror image or half turn holds as many copies, so this only tries those that wind
 // one way, and whose hub is no nearer to the right side than to the left.
 fn Table.try_pinwheels(edit self, i: Size, j: Size, edit budget: Budget) {
-  proved require @has_piece(i, j)
+  proved require @has_piece(i, j) and j > 0
+  claim cost.steps() <= 4 * (budget.spent - old budget.spent) + i
   claim @has_axes_of(old self)
   claim budget.limit == old budget.limit
 
@@ -149,12 +188,11 @@ fn Table.try_pinwheels(edit self, i: Size, j: Size, edit budget: Budget) {
 // Splits alone bring most pieces up to their bound, which then saves trying any pinwheel.
 fn Table.bound_of(self, i: Size, j: Size, edit budget: Budget) -> Int {
   proved require @has_piece(i, j)
+  claim cost.steps() <= budget.spent - old budget.spent
   claim budget.limit == old budget.limit
 
   (width, height) = (@xs.positions[i], @ys.positions[j])
-  passes = width / max(@tiles.first.width, @tiles.second.width)
-    + height / max(@tiles.first.height, @tiles.second.height)
-  budget.spend((@scales.size + 1) * (4 * passes + 16))
+  budget.spend((@scales.size + 1) * (4 * passes_per_scale(width, height, @tiles) + 16))
   upper_bound(width, height, @tiles, @scales)
 }
 
@@ -173,6 +211,7 @@ fn Table.better_pinwheel(
   edit budget: Budget,
 ) -> Choice? {
   proved require @has_piece(i, j) and 0 < left < right < i
+  claim cost.steps() <= 3 * (budget.spent - old budget.spent)
   claim if succeeds and result is some(choice) { @suits(i, j, choice) }
   claim budget.limit == old budget.limit
 
