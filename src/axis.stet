@@ -110,27 +110,27 @@ fn rough_points(length: Span, sums: [Span], a: Pitch, b: Pitch) -> List<Span> {
   claim rise_from_zero(result)
   claim cost.steps() <= 2400 * (length / a + length / b + 3)
 
-  var points = rough_points_for(a, length, sums)
-  points.append(rough_points_for(b, length, sums))
-  points.push(0)
+  // Growing by doubling could take far more memory than the sums have paid for.
+  var points: List<Span> = [0]
+  points.reserve(2 * (length / a + 1) + 2 * (length / b + 1))
+  add_rough_points(edit points, a, length, sums)
+  add_rough_points(edit points, b, length, sums)
   points.sort()
   points.dedup()
   points
 }
 
-// The positions with a run of this side before them or after them, in no order.
-fn rough_points_for(side: Pitch, length: Span, sums: [Span]) -> List<Span> {
+// Adds the positions with a run of this side before them or after them.
+fn add_rough_points(edit points: List<Span>, side: Pitch, length: Span, sums: [Span]) {
   proved require never_fall_from_zero(sums)
-  claim result.size == 2 * (length / side + 1)
-  claim cost.steps() <= 100 * result.size
+  claim (old points).is_prefix_of(points)
+  claim points.size == old points.size + 2 * (length / side + 1)
+  claim cost.steps() <= 100 * points.size
 
-  var points = List<Span>()
   for count in 0..length / side + 1 {
     rest = sums[last_within(sums, length - count * side)]
     points.extend([rest, sums[last_within(sums, length - rest)]])
   }
-
-  points
 }
 
 // For each position, the index of the longest piece that fits between it and the last one.
