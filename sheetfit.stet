@@ -33,7 +33,7 @@ pub type Steps = Int where it >= 0
 pub const default_budget = 200_000_000
 
 // Returns the best pattern that it finds within the budget, and a count that none can exceed.
-pub fn fit(job: Job, budget: Steps = default_budget) -> Answer {
+pub fn fit(job: Job, budget: Steps = default_budget) -> Answer uses nothing {
   claim result.pattern.job == job
   claim job.no_grid_beats(result.pattern.size())
   claim job.no_split_beats(result.pattern.size())

@@ -13,6 +13,7 @@ pub fn best_mix(line: Span, first: Part, second: Part) -> Mix {
   claim no_mix_beats(result.worth, line, first, second)
   claim result.can_be_made(line, first, second)
   claim cost.steps() <= line / max(first.length, second.length) + 1
+  claim cost.steps() <= min(first.length, second.length)
 
   if first.length >= second.length { return best_mix_by_longer(line, first, second) }
   mix = best_mix_by_longer(line, second, first)
@@ -22,7 +23,7 @@ pub fn best_mix(line: Span, first: Part, second: Part) -> Mix {
 fn best_mix_by_longer(line: Span, long: Part, short: Part) -> Mix {
   claim no_mix_beats(result.worth, line, long, short)
   claim result.can_be_made(line, long, short)
-  claim cost.steps() <= line / long.length + 1
+  claim cost.steps() <= min(line / long.length + 1, short.length)
 
   // short.length long parts are as long as long.length short ones, so either group can be traded
   // for the other. Some best mix has made that trade as often as it pays, so its number of long

@@ -1,4 +1,4 @@
-import sheetfit { Dimensions, Gaps, Job, Margins, fit }
+import sheetfit { Dimensions, Gaps, Job, Length, Margins, Side, fit }
 import ./helpers { bare, expect_valid, small_job }
 
 test "any job that the types allow gets an answer" (job: Job, budget: u16) {
@@ -45,4 +45,10 @@ test "a finer unit gives the same count" (seed: u64) {
 
 test "the largest budget is as good as no limit" {
   expect not fit(bare(43, 26, 7, 3), budget: Int.max_value()).ran_out
+}
+
+test "a caller can check a length before using it" {
+  most = 1_000_000_000
+  expect [-1, 0, 1, most, most + 1].filter(n => Side.of(n) is not none) == [1, most]
+  expect [-1, 0, 1, most, most + 1].filter(n => Length.of(n) is not none) == [0, 1, most]
 }

@@ -1,4 +1,4 @@
-import sheetfit { fit }
+import sheetfit { Gaps, Job, Margins, fit }
 import ./helpers { bare, best_grid, expect_valid, small_job }
 import ./model { best_by_cuts }
 
@@ -76,4 +76,16 @@ test "the full search finds what the rough one misses" {
   answer = fit(job)
   expect_valid(job, answer.pattern)
   expect answer.pattern.count() == count and answer.is_optimal()
+}
+
+test "the README's sheet holds 41 labels, where a plain grid holds 36" {
+  job = Job { ..bare(210, 297, 44, 27), margins: Margins.all(5), gaps: Gaps.both(2) }
+  answer = fit(job)
+  expect best_grid(job) == 36 and answer.pattern.count() == 41 and answer.upper_bound == 41
+}
+
+test "the steps that a search reports are just enough to finish it" {
+  job = bare(43, 26, 7, 3)
+  steps = fit(job).steps
+  expect not fit(job, budget: steps).ran_out and fit(job, budget: steps - 1).ran_out
 }
