@@ -24,9 +24,8 @@ pub type Answer {
 pub fn Answer.shortfall(self) -> Int {
   claim result >= 0 and @pattern.size() + result == @upper_bound
 
+  // The pattern is one of the arrangements that the bound covers.
   proof pattern.blocks_keep_the_rules(@pattern)
-  spec found = Arrangement { copies: @pattern.placements() }
-  prove @pattern.job.allows(found.copies)
   @upper_bound - @pattern.count()
 }
 

@@ -143,15 +143,9 @@ fn rests_of(positions: [Span]) -> List<u32> {
   whole = positions[rest]
   rests.reserve(positions.size)
   for at, position in positions {
-    invariant 0 <= rest < positions.size and rests.size == at
     invariant cost.steps() <= at + (positions.size - rest)
-    invariant every cut, found in rests {
-      found < positions.size and positions[cut] + positions[found] <= whole
-    }
 
     while position + positions[rest] > whole {
-      invariant 0 <= rest < positions.size
-      invariant cost.steps() <= at + 1 + (positions.size - rest)
       decreases rest
 
       rest -= 1

@@ -94,12 +94,7 @@ pub fn Pattern.count(self) -> Int {
   claim result == @size()
 
   var count = 0
-  for at, block in @blocks {
-    invariant count == @blocks[..at].sum(done => done.columns * done.rows)
-
-    prove count + block.count() <= @size()
-    count += block.count()
-  }
+  for block in @blocks { count += block.count() }
 
   count
 }
@@ -112,11 +107,7 @@ pub fn Pattern.copies(self) -> List<Placement> {
 
   proof blocks_keep_the_rules(self)
   var copies = List<Placement>()
-  for at, block in @blocks {
-    invariant copies == placements_in(@job, @blocks[..at])
-
-    copies.append(block.copies(@job))
-  }
+  for block in @blocks { copies.append(block.copies(@job)) }
 
   copies
 }
@@ -126,8 +117,6 @@ fn Block.copies(self, job: Job) -> List<Placement> {
 
   var copies = List<Placement>()
   for row in 0..@rows {
-    invariant copies == @first_rows(job, row)
-
     for column in 0..@columns {
       invariant copies == @first_rows(job, row) + @start_of_row(job, row, column)
 

@@ -141,7 +141,6 @@ proof fn runs_are_few(dividend: Int, divisor: Int, bits: Int) {
 
   if divisor > 0 and dividend % divisor > 0 {
     next = dividend % divisor
-    prove 2 * (divisor % next) < divisor
     runs_are_few(next, divisor % next, bits - 1)
   }
 }

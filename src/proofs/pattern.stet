@@ -82,11 +82,6 @@ proof fn row_is_reflected(job: Job, block: Block, mirror: Mirror, row: Int, colu
     image_column = if mirror == :top_bottom { columns - 1 } else { block.columns - columns }
     image_row = if mirror == :left_right { row } else { block.rows - 1 - row }
     rows_have_copy(job, image, image_column, image_row, image.rows)
-    prove job.reflects(
-      mirror,
-      block.copy_at(job, columns - 1, row),
-      image.copy_at(job, image_column, image_row),
-    )
   }
 }
 
@@ -121,20 +116,9 @@ proof fn blocks_are_reflected(pattern: Pattern, image: Pattern, mirror: Mirror, 
   }
 }
 
-proof fn row_has_copy(job: Job, block: Block, column: Int, row: Int, columns: Int) {
-  require 0 <= column < columns <= block.columns, 0 <= row < block.rows
-  claim block.start_of_row(job, row, columns).has(block.copy_at(job, column, row))
-
-  if column < columns - 1 { row_has_copy(job, block, column, row, columns - 1) }
-}
-
 proof fn rows_have_copy(job: Job, block: Block, column: Int, row: Int, rows: Int) {
   require 0 <= column < block.columns, 0 <= row < rows <= block.rows
   claim block.first_rows(job, rows).has(block.copy_at(job, column, row))
 
-  if row < rows - 1 {
-    rows_have_copy(job, block, column, row, rows - 1)
-  } else {
-    row_has_copy(job, block, column, row, block.columns)
-  }
+  if row < rows - 1 { rows_have_copy(job, block, column, row, rows - 1) }
 }

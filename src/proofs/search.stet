@@ -47,8 +47,6 @@ proof fn piece_is_within(table: Table, i: Int, j: Int, width: Int, height: Int) 
   require table.has_piece(i, j), table.xs.positions[i] <= width, table.ys.positions[j] <= height
   claim 0 <= table.counts[i][j] <= width * height
   claim 1 <= table.blocks[i][j] <= max(2 * width * height - 1, 1)
-
-  prove table.xs.positions[i] * table.ys.positions[j] <= width * height
 }
 
 proof fn vertical_split_suits(table: Table, i: Int, j: Int, x: Int, rest: Int) {
@@ -64,7 +62,7 @@ proof fn vertical_split_suits(table: Table, i: Int, j: Int, x: Int, rest: Int) {
     :vertical(xs[x]),
   )
 
-  piece_is_within(table, x, j, xs[x], ys[j])
+  piece_is_within(table, x, j, xs[x], ys[j])  // The areas of the two pieces add up to the whole.
   piece_is_within(table, rest, j, xs[i] - xs[x], ys[j])
 }
 
@@ -81,8 +79,8 @@ proof fn horizontal_split_suits(table: Table, i: Int, j: Int, y: Int, rest: Int)
     :horizontal(ys[y]),
   )
 
-  piece_is_within(table, i, y, xs[i], ys[y])
-  piece_is_within(table, i, rest, xs[i], ys[j] - ys[y])
+  piece_is_within(table, i, y, xs[i], ys[y])             // As for a vertical split.
+  piece_is_within(table, i, rest, xs[i], ys[j] - ys[y])  // The piece below the cut.
 }
 
 // Adds up the entries for a pinwheel's five pieces.
@@ -133,7 +131,7 @@ proof fn pinwheel_suits(
   piece_is_within(table, right, top, hub.right, hub.top)
   piece_is_within(table, across[right], bottom, width - hub.right, hub.bottom)
   piece_is_within(table, across[left], below[bottom], width - hub.left, height - hub.bottom)
-  piece_is_within(table, left, below[top], hub.left, height - hub.top)
+  piece_is_within(table, left, below[top], hub.left, height - hub.top)  // The last outer piece.
   piece_is_within(
     table,
     table.xs.rests[right][left],

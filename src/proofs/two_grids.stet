@@ -25,7 +25,7 @@ proof fn splits_are_mixes(job: Job, count: Int) {
   } by {
     cut = x + job.gaps.horizontal
     best_grids_agree(job, x, height, cut, room.height)
-    best_grids_agree(job, width - cut, height, room.width - cut, room.height)
+    best_grids_agree(job, width - cut, height, room.width - cut, room.height)  // The right part.
     runs_are_a_mix(
       count,
       room.width,
@@ -39,8 +39,8 @@ proof fn splits_are_mixes(job: Job, count: Int) {
     job.best_grid(width, y) + job.best_grid(width, height - y - job.gaps.vertical) <= count
   } by {
     cut = y + job.gaps.vertical
-    best_grids_agree(job, width, y, room.width, cut)
-    best_grids_agree(job, width, height - cut, room.width, room.height - cut)
+    best_grids_agree(job, width, y, room.width, cut)                           // The upper part.
+    best_grids_agree(job, width, height - cut, room.width, room.height - cut)  // The lower part.
     runs_are_a_mix(count, room.height, row_of(first, room.width), row_of(second, room.width), cut)
   }
 }
@@ -52,9 +52,9 @@ proof fn best_grids_agree(job: Job, width: Int, height: Int, across: Span, down:
   claim job.best_grid(width, height) <= tiles_of(job).grid_count(across, down)
 
   lines_agree(width, job.item.width, job.gaps.horizontal)
-  lines_agree(width, job.item.height, job.gaps.horizontal)
-  lines_agree(height, job.item.width, job.gaps.vertical)
-  lines_agree(height, job.item.height, job.gaps.vertical)
+  lines_agree(width, job.item.height, job.gaps.horizontal)  // The turned grid's columns.
+  lines_agree(height, job.item.width, job.gaps.vertical)    // The turned grid's rows.
+  lines_agree(height, job.item.height, job.gaps.vertical)   // The upright grid's rows.
 }
 
 spec fn best_run(length: Int, a: Part, b: Part) -> Int {
