@@ -3,6 +3,7 @@
 ## Open questions about the spec
 - **Is there one gap or two?** The spec says "gaps". There are two, between columns and between rows. They belong to the sheet, so they don't turn with a copy. Two copies are far enough apart if they keep either one.
 - **What is a unit of the work budget?** The spec doesn't say. It's a step of the search and not a time, so that the same call always gives the same answer.
+- **Does the budget cover all of a call's work?** Only the search's. The upper bound, the split into two grids and laying out the pattern that was found aren't charged, so that any budget gets an answer.
 - **What is a mirror image when the margins are uneven?** The pattern is mirrored inside the margins, which stay where they are. Mirroring the whole sheet, as for the back of a page, could put a copy in a margin.
 
 ## Rules that must always hold
@@ -11,8 +12,9 @@
 3. I get as many copies as the count says, and never fewer than a plain grid in either allowed orientation, however small my budget.
 4. Nobody can fit more copies than the upper bound, by any arrangement.
 5. A pattern is called optimal only when its count equals the upper bound.
-6. A mirror image has the same count, and keeps rules 1 and 2.
+6. A mirror image is the reflection of its pattern, has the same count, and keeps rules 1 and 2.
 7. The search never does more work than my budget.
+8. Any job and budget in range get an answer, with no panic and no endless loop.
 
 ## Other rules
 - If nothing fits, even because the margins cross, the answer is an empty pattern that's optimal, and not a failure.

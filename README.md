@@ -45,7 +45,7 @@ Lengths are whole numbers up to 1,000,000,000, all in one unit. For fractions, p
 | `answer.steps`, `answer.ran_out` | How much budget was used, and whether more might find more copies |
 | `pattern.count()` | The number of copies |
 | `pattern.copies()` | Each copy's `x`, `y`, `width`, `height` and `is_turned`. x and y are from the sheet's top left corner to the copy's |
-| `pattern.blocks` | The same copies as plain grids, for when there are too many to list. `block.copy_at(job, column, row)` gives one copy |
+| `pattern.blocks` | The same copies as plain grids, for when there are too many to list. `block.copy_at(job, column, row)` gives one copy, counting from 0 up to the block's `columns` and `rows` |
 | `pattern.mirrored(:left_right)` | One mirror image. The others are `:top_bottom` and `:both` |
 
 A pattern that isn't called optimal may still be the best there is. But a few sheets do have a better arrangement than any that's made of splits and pinwheels. For 7 by 3 in 43 by 26 it finds 52 copies, and its bound of 53 can be reached.
@@ -55,24 +55,29 @@ A pattern that isn't called optimal may still be the best there is. But a few sh
 
 Jobs of up to a hundred copies mostly take a millisecond or less, and nearly all are proven optimal. With thousands of copies the default often runs out, typically within 0.1% of the bound.
 
-The upper bound, and the best split into two plain grids, are worked out even with a budget of 0. They take microseconds, or under 10 ms at the largest sizes.
+The upper bound, and the best split into two plain grids, are worked out even with a budget of 0. They take microseconds, or under 10 ms at the largest sizes. Nor is the budget charged for turning what the search found into a pattern, so that's kept even if the budget runs out.
 
 ## What's proved
-These hold for every job and budget, whenever the call returns:
-- Each copy that `copies()` lists has the item's size, is inside the margins, is turned only if that's allowed, and keeps the gaps from every other. There are as many as `count()` says.
-- The count is at least that of a plain grid in each allowed orientation.
+These hold for every job and budget:
+- `fit` always ends, and neither it nor any method of its answer panics. That leaves out running out of memory, as `copies()` can on a huge pattern, and a caller's own mistakes: a length or a budget that's out of range, or a column or a row that isn't in the block.
+- Each copy has the item's size, is inside the margins, is turned only if that's allowed, and keeps the gaps from every other. That's so for the copies that `blocks` and `copy_at` give with the pattern's job, however many there are. `copies()` lists exactly those, and there are as many as `count()` says.
+- The count is at least that of a plain grid in each allowed orientation, and of any two such grids side by side or one below the other.
+- If a plain grid holds as many copies, the pattern is a plain grid. It's the upright one if that holds as many.
 - No arrangement has more copies than `upper_bound`. That covers every arrangement at whole-number positions with sides parallel to the sheet's, and not only those that the search tries.
-- `is_optimal()` is true exactly when the count equals the bound, and `shortfall()` is their difference.
-- A mirror image has the same count, and keeps the same margins and gaps.
+- `is_optimal()` is true exactly when the count equals the bound, and `shortfall()` is their difference, which is never negative.
+- Each mirror image has the reflection of every copy and no others, and keeps the same margins and gaps. `mirror_images()` has them in the order above.
 - `steps` is never more than the budget.
-
-The search has no proofs of its own. Each cut that it chooses is checked at run time to lie inside its piece, as are its indexes and sums.
+- The search pays for its work. For each step that it's charged, it does at most 150 units of work to build its tables (a loose limit, which allows for sorting), or 5 to try cuts, and a few units more in all. A unit is roughly one pass of a loop, in Stet's model of a program's work, and isn't a time. This leaves out the work that the budget isn't charged for.
 
 These are only tested:
-- A search that doesn't run out finds as many copies as trying every split and pinwheel does, and matches well-known pallet results.
+- A search that doesn't run out finds as many copies as trying every split and pinwheel does, and matches well-known pallet results. The proofs would allow one that never beat two grids.
+- `steps` is all that the search was charged, and `ran_out` says whether the budget cut it short.
+- A call allocates at most 1.25 bytes for each step, and a few KB more, on jobs of each shape with budgets of up to a few million.
 - The bound is tight for nearly all small jobs, and never looser than the area.
-- A mirror image is the exact reflection of its pattern.
-- `fit` returns without a panic, even at the ends of every range, and in a time that its budget limits. The figures for time and memory above were measured by hand.
+- A plain grid starts at the top left margins.
+- The largest jobs finish in time with the default budget, including the work that isn't charged. The figures for time and memory under "The budget" were measured by hand.
+
+The proofs that nothing panics or loops forever rest on the package's claims, so many of its indexes and sums are still checked at run time. For the same reason, `stet add` reports 2 guards and a loop that the claims "may rule out", and a program's own `must not panic` or `must terminate` doesn't accept calls to the package. `must only panic explicitly` does.
 
 ## How it works
-A copy and its gaps make a tile (src/tiles.stet). The search cuts only at positions that sums of the tiles' sides can reach (src/axis.stet), and fills a table with the best split or five-block pinwheel for each size of piece (src/search.stet). The bound rescales the item to remove slack (src/bound.stet), and then counts marked diagonals (src/stripes.stet). The rules that the proofs refer to are in src/job.stet.
+A copy and its gaps make a tile (src/tiles.stet). The search cuts only at positions that sums of the tiles' sides can reach (src/axis.stet), and fills a table with the best split or five-block pinwheel for each size of piece (src/search.stet). The bound rescales the item to remove slack (src/bound.stet), and then counts marked diagonals (src/stripes.stet). The rules that the proofs refer to are in src/job.stet, and the longer proofs are in src/proofs/.

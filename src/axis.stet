@@ -6,8 +6,8 @@
 
 import cost
 import ./budget { Budget }
-import ./tiles { Pitch, Span }
 import ./job { max_length }
+import ./tiles { Pitch, Span }
 
 // A rough axis only has the positions with a run of just one side before them or after them. Their
 // number grows in step with the length, where a full axis's grows with its square.

@@ -1,4 +1,7 @@
 // Counts the search's work. Each piece of work is paid for before it's done.
+//
+// Rule 7 rests on more than this counter. Each function that spends claims that its cost.steps(),
+// which are roughly passes of a loop, are at most some multiple of what it spent here.
 
 pub type Budget { pub readonly limit: Int, pub readonly spent: Int }
   claim 0 <= @spent <= @limit

@@ -28,6 +28,7 @@ pub type Table {
   cuts: List<List<Cut?>>,   // The cut that gave that count, or none for a plain grid.
 }
   claim @scales.size <= most_scales
+  // Every cut fits its piece, and no entry is large enough for a sum of them to overflow.
   claim are_sound(@xs.positions, @ys.positions, @counts, @blocks, @cuts)
 
 pub fn Table.new(
