@@ -122,10 +122,11 @@ fn Table.try_splits(edit self, i: Size, j: Size, edit budget: Budget) {
 
   budget.spend(i + j)
   var best = Choice { count: @counts[i][j], blocks: @blocks[i][j], cut: @cuts[i][j] }
+  (across, below) = (@xs.rests[i], @ys.rests[j])
   for x in 1..i {
     invariant @suits(i, j, best)
 
-    rest = @xs.rests[i][x]
+    rest = across[x]
     if x > rest { break }
     proof vertical_split_suits(self, i, j, x, rest)
     count = @counts[x][j] + @counts[rest][j]
@@ -136,7 +137,7 @@ fn Table.try_splits(edit self, i: Size, j: Size, edit budget: Budget) {
   for y in 1..j {
     invariant @suits(i, j, best)
 
-    rest = @ys.rests[j][y]
+    rest = below[y]
     if y > rest { break }
     proof horizontal_split_suits(self, i, j, y, rest)
     count = @counts[i][y] + @counts[i][rest]
