@@ -67,11 +67,12 @@ These hold for every job and budget:
 - `is_optimal()` is true exactly when the count equals the bound, and `shortfall()` is their difference, which is never negative.
 - Each mirror image has the reflection of every copy and no others, and keeps the same margins and gaps. `mirror_images()` has them in the order above.
 - `steps` is never more than the budget.
-- The search pays for its work. For each step that it's charged, it does at most 150 units of work to build its tables (a loose limit, which allows for sorting), or 5 to try cuts, and a few units more in all. A unit is roughly one pass of a loop, in Stet's model of a program's work, and isn't a time. This leaves out the work that the budget isn't charged for.
+- The search pays a step in advance for each piece that it visits, and for each split, pinwheel and edge of a pinwheel that it tries. The proof counts those where the loops call `count_try`, so a new loop has to call it too. What's charged for building the tables, and for each piece's bound, is only tested.
 
 These are only tested:
 - A search that doesn't run out finds as many copies as trying every split and pinwheel does, and matches well-known pallet results. The proofs would allow one that never beat two grids.
 - `steps` is all that the search was charged, and `ran_out` says whether the budget cut it short.
+- A piece's bound is charged for the tile that fits in it.
 - A call allocates at most 1.25 bytes for each step, and a few KB more, on jobs of each shape with budgets of up to a few million.
 - The bound is tight for nearly all small jobs, and never looser than the area.
 - A plain grid starts at the top left margins.

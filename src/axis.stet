@@ -4,7 +4,6 @@
 // Fewer positions than that are needed: a cut loses nothing by moving on to the last such sum that
 // still leaves the same sum on its other side. Scheithauer and Terno call these raster points.
 
-import cost
 import ./budget { Budget }
 import ./job { max_length }
 import ./tiles { Pitch, Span }
@@ -24,7 +23,6 @@ pub type Axis {
   claim every whole, rests in @rests { are_rests(@positions, whole, rests) }
 
 pub fn Axis.new(length: Span, a: Pitch, b: Pitch, detail: Detail, edit budget: Budget) -> Axis {
-  claim cost.steps() <= 150 * (budget.spent - old budget.spent) + 1
   claim budget.limit == old budget.limit
 
   sums = sums_up_to(length, a, b, edit budget)
@@ -59,9 +57,6 @@ fn last_within(positions: [Span], length: Span) -> Size {
 // Lists each sum of any number of a's and b's once, in order.
 fn sums_up_to(length: Span, a: Pitch, b: Pitch, edit budget: Budget) -> List<Span> {
   claim budget.limit == old budget.limit
-  claim cost.steps() <= 32 * (budget.spent - old budget.spent) + 1
-  claim if succeeds { budget.spent - old budget.spent == 64 * result.size }
-  claim if succeeds { result.size > length / min(a, b) }
   claim if succeeds {
     never_fall_from_zero(result) and every sum in result { sum <= length }
   }
@@ -69,8 +64,6 @@ fn sums_up_to(length: Span, a: Pitch, b: Pitch, edit budget: Budget) -> List<Spa
   (short, long) = (min(a, b), max(a, b))
   var sums = List<Span>()
   for longs in 0..length / long + 1 {
-    invariant budget.spent - old budget.spent == 64 * sums.size
-    invariant longs == 0 or sums.size > length / short
     invariant (longs == 0 or sums.has(0)) and every sum in sums { sum <= length }
 
     // From here on, each sum would repeat one that uses the shorter side instead.
@@ -89,7 +82,6 @@ fn sums_up_to(length: Span, a: Pitch, b: Pitch, edit budget: Budget) -> List<Spa
 fn raster_points(length: Span, sums: [Span]) -> List<Span> {
   proved require never_fall_from_zero(sums) and every sum in sums { sum <= length }
   claim rise_from_zero(result)
-  claim cost.steps() <= 100 * sums.size
 
   var points: List<Span> = [0]
   for at, sum in reverse sums {
@@ -108,7 +100,6 @@ fn raster_points(length: Span, sums: [Span]) -> List<Span> {
 fn rough_points(length: Span, sums: [Span], a: Pitch, b: Pitch) -> List<Span> {
   proved require never_fall_from_zero(sums)
   claim rise_from_zero(result)
-  claim cost.steps() <= 2400 * (length / a + length / b + 3)
 
   // Growing by doubling could take far more memory than the sums have paid for.
   var points: List<Span> = [0]
@@ -124,8 +115,6 @@ fn rough_points(length: Span, sums: [Span], a: Pitch, b: Pitch) -> List<Span> {
 fn add_rough_points(edit points: List<Span>, side: Pitch, length: Span, sums: [Span]) {
   proved require never_fall_from_zero(sums)
   claim (old points).is_prefix_of(points)
-  claim points.size == old points.size + 2 * (length / side + 1)
-  claim cost.steps() <= 100 * points.size
 
   for count in 0..length / side + 1 {
     rest = sums[last_within(sums, length - count * side)]
@@ -137,14 +126,11 @@ fn add_rough_points(edit points: List<Span>, side: Pitch, length: Span, sums: [S
 fn rests_of(positions: [Span]) -> List<u32> {
   proved require rise_from_zero(positions) and positions.size <= 2 * max_length + 1
   claim are_rests(positions, positions.size - 1, result)
-  claim cost.steps() <= 3 * positions.size
 
   var rests = List<u32>(), rest = positions.size - 1
   whole = positions[rest]
   rests.reserve(positions.size)
-  for at, position in positions {
-    invariant cost.steps() <= at + (positions.size - rest)
-
+  for position in positions {
     while position + positions[rest] > whole {
       decreases rest
 

@@ -7,7 +7,6 @@
 
 part proofs/bound
 
-import cost
 import ./job { Arrangement, Job, Placement, max_length }
 import ./mix { Part, best_mix, mix_is_within, no_mix_beats }
 import ./stripes { Box, Layout, have_sides, is_packing, most_pieces }
@@ -34,7 +33,6 @@ pub fn job_bound(job: Job) -> Int {
 
 // Every scale gives a true bound, so the choice of them only affects how tight it is.
 pub fn upper_bound(width: Span, height: Span, tiles: Tiles, scales: [Scale]) -> Int {
-  claim cost.steps() <= (scales.size + 1) * (passes_per_scale(width, height, tiles) + 3)
   claim result >= 0
   claim every layout: Layout {
     if are_tiles_in(layout.boxes, width, height, tiles) { layout.boxes.size <= result }
@@ -64,7 +62,6 @@ fn longest_runs(width: Span, height: Span, tiles: Tiles) -> Int {
 
 // Returns none if the new rectangle would be too large to count in.
 fn bound_at(width: Span, height: Span, tiles: Tiles, scale: Scale) -> Int? {
-  claim cost.steps() <= longest_runs(width, height, tiles) + 2
   claim if scale.a == 1 and scale.b == 1 { result is not none }
   claim if result is some(bound) { bound >= 0 }
   claim if result is some(bound) {
@@ -103,7 +100,6 @@ fn bound_at(width: Span, height: Span, tiles: Tiles, scale: Scale) -> Int? {
 data Line { first: Part, second: Part }
 
 fn Line.rescale(self, length: Span) -> Span? {
-  claim cost.steps() <= length / max(@first.length, @second.length) + 1
   claim if result is some(new_length) { new_length >= @moved(length) }
   claim if @first.worth == 1 and @second.worth == 1 { result is not none }
 

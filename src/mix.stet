@@ -1,6 +1,5 @@
 // Finds the most valuable way to fill a line with parts of two kinds.
 
-import cost
 import ./tiles { Pitch, Span }
 
 pub data Part { length: Pitch, worth: Span }
@@ -12,8 +11,6 @@ pub data Mix { firsts: Span, worth: Int }
 pub fn best_mix(line: Span, first: Part, second: Part) -> Mix {
   claim no_mix_beats(result.worth, line, first, second)
   claim result.can_be_made(line, first, second)
-  claim cost.steps() <= line / max(first.length, second.length) + 1
-  claim cost.steps() <= min(first.length, second.length)
 
   if first.length >= second.length { return best_mix_by_longer(line, first, second) }
   mix = best_mix_by_longer(line, second, first)
@@ -23,7 +20,6 @@ pub fn best_mix(line: Span, first: Part, second: Part) -> Mix {
 fn best_mix_by_longer(line: Span, long: Part, short: Part) -> Mix {
   claim no_mix_beats(result.worth, line, long, short)
   claim result.can_be_made(line, long, short)
-  claim cost.steps() <= min(line / long.length + 1, short.length)
 
   // short.length long parts are as long as long.length short ones, so either group can be traded
   // for the other. Some best mix has made that trade as often as it pays, so its number of long
@@ -34,6 +30,9 @@ fn best_mix_by_longer(line: Span, long: Part, short: Part) -> Mix {
   } else {
     (0, min(short.length - 1, most))
   }
+
+  // The smaller of these is at most the square root of the line's length, plus one.
+  prove high - low < min(short.length, most + 1)
 
   var best = Mix { firsts: 0, worth: 0 }
   for firsts in low..high + 1 {

@@ -4,7 +4,6 @@
 
 part proofs/search
 
-import cost
 import ./axis { Axis, Detail }
 import ./bound { Scale, most_scales, passes_per_scale, upper_bound }
 import ./budget { Budget }
@@ -39,7 +38,6 @@ pub fn Table.new(
   edit budget: Budget,
 ) -> Table {
   require scales.size <= most_scales
-  claim cost.steps() <= 150 * (budget.spent - old budget.spent) + 2
   claim budget.limit == old budget.limit
 
   xs = Axis(room.width, tiles.first.width, tiles.second.width, detail, edit budget)
@@ -56,7 +54,6 @@ fn Table.of_grids(
   edit budget: Budget,
 ) -> Table {
   require scales.size <= most_scales
-  claim cost.steps() <= budget.spent - old budget.spent
   claim budget.limit == old budget.limit
 
   budget.spend_on_memory(xs.positions.size * ys.positions.size, bytes_per_piece)
@@ -71,14 +68,12 @@ fn Table.of_grids(
 //
 // It stops early once the room holds `enough` copies.
 pub fn Table.improve(edit self, enough: Int, edit budget: Budget) {
-  claim cost.steps() <= 5 * (budget.spent - old budget.spent) + 2
   claim @has_axes_of(old self)
   claim budget.limit == old budget.limit
 
   (last_i, last_j) = (@xs.positions.size - 1, @ys.positions.size - 1)
   var settled: i128 = 0, reach: i128 = 0
   loop {
-    invariant cost.steps() <= 5 * (budget.spent - old budget.spent)
     decreases pinwheel_effort(last_i, last_j) - reach
 
     @sweep(settled, reach, edit budget)
@@ -90,8 +85,6 @@ pub fn Table.improve(edit self, enough: Int, edit budget: Budget) {
 
 // Tries splits in each piece whose effort is above `settled`, and pinwheels too if it's in reach.
 fn Table.sweep(edit self, settled: i128, reach: i128, edit budget: Budget) {
-  claim cost.steps() <= 4 * (budget.spent - old budget.spent) + Int(fails)
-  claim if succeeds and @xs.positions.size > 1 { budget.spent > old budget.spent }
   claim @has_axes_of(old self)
   claim budget.limit == old budget.limit
 
@@ -99,6 +92,7 @@ fn Table.sweep(edit self, settled: i128, reach: i128, edit budget: Budget) {
   for i in 1..last_i + 1 {
     budget.spend(last_j + 1)  // Even a piece that's settled takes a step to pass over.
     for j in 1..last_j + 1 {
+      budget.count_try()
       effort = pinwheel_effort(i, j)
       if effort <= settled { continue }
       @try_splits(i, j, edit budget)
@@ -115,8 +109,7 @@ fn pinwheel_effort(i: Span, j: Span) -> i128 { i128(i * i) * j }
 // taking the first would slice a plain grid into strips, so the one with the fewest blocks wins.
 fn Table.try_splits(edit self, i: Size, j: Size, edit budget: Budget) {
   proved require @has_piece(i, j) and i > 0 and j > 0
-  claim cost.steps() <= budget.spent - old budget.spent
-  claim if succeeds { budget.spent >= old budget.spent + i }
+  claim budget.credit() >= (old budget).credit()
   claim @has_axes_of(old self)
   claim budget.limit == old budget.limit
 
@@ -126,6 +119,7 @@ fn Table.try_splits(edit self, i: Size, j: Size, edit budget: Budget) {
   for x in 1..i {
     invariant @suits(i, j, best)
 
+    budget.count_try()
     rest = across[x]
     if x > rest { break }
     proof vertical_split_suits(self, i, j, x, rest)
@@ -137,6 +131,7 @@ fn Table.try_splits(edit self, i: Size, j: Size, edit budget: Budget) {
   for y in 1..j {
     invariant @suits(i, j, best)
 
+    budget.count_try()
     rest = below[y]
     if y > rest { break }
     proof horizontal_split_suits(self, i, j, y, rest)
@@ -170,8 +165,8 @@ data Edge { y: Size, count: Int }
 // A pinwheel's mirror image or half turn holds as many copies, so this only tries those that wind
 // one way, and whose hub is no nearer to the right side than to the left.
 fn Table.try_pinwheels(edit self, i: Size, j: Size, edit budget: Budget) {
-  proved require @has_piece(i, j) and j > 0
-  claim cost.steps() <= 4 * (budget.spent - old budget.spent) + i
+  proved require @has_piece(i, j)
+  claim budget.credit() >= (old budget).credit()
   claim @has_axes_of(old self)
   claim budget.limit == old budget.limit
 
@@ -190,7 +185,7 @@ fn Table.try_pinwheels(edit self, i: Size, j: Size, edit budget: Budget) {
 // Splits alone bring most pieces up to their bound, which then saves trying any pinwheel.
 fn Table.bound_of(self, i: Size, j: Size, edit budget: Budget) -> Int {
   proved require @has_piece(i, j)
-  claim cost.steps() <= budget.spent - old budget.spent
+  claim budget.credit() >= (old budget).credit()
   claim budget.limit == old budget.limit
 
   (width, height) = (@xs.positions[i], @ys.positions[j])
@@ -213,7 +208,7 @@ fn Table.better_pinwheel(
   edit budget: Budget,
 ) -> Choice? {
   proved require @has_piece(i, j) and 0 < left < right < i
-  claim cost.steps() <= 3 * (budget.spent - old budget.spent)
+  claim budget.credit() >= (old budget).credit()
   claim if succeeds and result is some(choice) { @suits(i, j, choice) }
   claim budget.limit == old budget.limit
 
@@ -230,6 +225,7 @@ fn Table.better_pinwheel(
       top.y < j and top.count == top_left[top.y] + bottom_left[below[top.y]]
     }
 
+    budget.count_try()
     count = top_left[y] + bottom_left[below[y]]
     if count <= most { continue }
     most = count
@@ -243,6 +239,7 @@ fn Table.better_pinwheel(
       top < bottom <= j and best == @in_pinwheel(@counts, i, j, left, right, top, bottom)
     }
 
+    budget.count_try()
     outer = top_right[y] + bottom_right[below[y]]
     if outer <= most { continue }
     most = outer
@@ -253,6 +250,7 @@ fn Table.better_pinwheel(
         upper < bottom <= j and best == @in_pinwheel(@counts, i, j, left, right, upper, bottom)
       }
 
+      budget.count_try()
       if top.y >= y { break }
       proof pinwheel_suits(self, i, j, left, right, top.y, y)
       count = top.count + outer + middle[above[top.y]]

@@ -1,4 +1,4 @@
-// The budget limits memory too. The prover can't count a sort's, so that's measured here.
+// The budget limits memory too. No proof covers that, so it's measured here.
 
 import sheetfit { Gaps, Job, fit }
 import sim
