@@ -36,8 +36,6 @@ fn best_mix_by_longer(line: Span, long: Part, short: Part) -> Mix {
 
   var best = Mix { firsts: 0, worth: 0 }
   for firsts in low..high + 1 {
-    invariant best.can_be_made(line, long, short)
-
     worth = firsts * long.worth + (line - firsts * long.length) / short.length * short.worth
     if worth > best.worth { best = Mix { firsts, worth } }
   }

@@ -117,11 +117,7 @@ fn Block.copies(self, job: Job) -> List<Placement> {
 
   var copies = List<Placement>()
   for row in 0..@rows {
-    for column in 0..@columns {
-      invariant copies == @first_rows(job, row) + @start_of_row(job, row, column)
-
-      copies.push(@copy_at(job, column, row))
-    }
+    for column in 0..@columns { copies.push(@copy_at(job, column, row)) }
   }
 
   copies

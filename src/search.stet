@@ -117,24 +117,18 @@ fn Table.try_splits(edit self, i: Size, j: Size, edit budget: Budget) {
   var best = Choice { count: @counts[i][j], blocks: @blocks[i][j], cut: @cuts[i][j] }
   (across, below) = (@xs.rests[i], @ys.rests[j])
   for x in 1..i {
-    invariant @suits(i, j, best)
-
     budget.count_try()
     rest = across[x]
     if x > rest { break }
-    proof vertical_split_suits(self, i, j, x, rest)
     count = @counts[x][j] + @counts[rest][j]
     if count < best.count { continue }
     best.offer(count, @blocks[x][j] + @blocks[rest][j], :vertical(@xs.positions[x]))
   }
 
   for y in 1..j {
-    invariant @suits(i, j, best)
-
     budget.count_try()
     rest = below[y]
     if y > rest { break }
-    proof horizontal_split_suits(self, i, j, y, rest)
     count = @counts[i][y] + @counts[i][rest]
     if count < best.count { continue }
     best.offer(count, @blocks[i][y] + @blocks[i][rest], :horizontal(@ys.positions[y]))

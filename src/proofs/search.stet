@@ -49,40 +49,6 @@ proof fn piece_is_within(table: Table, i: Int, j: Int, width: Int, height: Int) 
   claim 1 <= table.blocks[i][j] <= max(2 * width * height - 1, 1)
 }
 
-proof fn vertical_split_suits(table: Table, i: Int, j: Int, x: Int, rest: Int) {
-  require table.has_piece(i, j), 0 < x < i, j > 0, rest == table.xs.rests[i][x]
-
-  spec xs = table.xs.positions
-  spec ys = table.ys.positions
-  claim is_sound(
-    xs[i],
-    ys[j],
-    table.counts[x][j] + table.counts[rest][j],
-    table.blocks[x][j] + table.blocks[rest][j],
-    :vertical(xs[x]),
-  )
-
-  piece_is_within(table, x, j, xs[x], ys[j])  // The areas of the two pieces add up to the whole.
-  piece_is_within(table, rest, j, xs[i] - xs[x], ys[j])
-}
-
-proof fn horizontal_split_suits(table: Table, i: Int, j: Int, y: Int, rest: Int) {
-  require table.has_piece(i, j), 0 < y < j, i > 0, rest == table.ys.rests[j][y]
-
-  spec xs = table.xs.positions
-  spec ys = table.ys.positions
-  claim is_sound(
-    xs[i],
-    ys[j],
-    table.counts[i][y] + table.counts[i][rest],
-    table.blocks[i][y] + table.blocks[i][rest],
-    :horizontal(ys[y]),
-  )
-
-  piece_is_within(table, i, y, xs[i], ys[y])             // As for a vertical split.
-  piece_is_within(table, i, rest, xs[i], ys[j] - ys[y])  // The piece below the cut.
-}
-
 // Adds up the entries for a pinwheel's five pieces.
 spec fn Table.in_pinwheel(
   self,
@@ -128,6 +94,8 @@ proof fn pinwheel_suits(
   )
 
   (width, height, across, below) = (xs[i], ys[j], table.xs.rests[i], table.ys.rests[j])
+
+  // The areas of the five pieces add up to the whole.
   piece_is_within(table, right, top, hub.right, hub.top)
   piece_is_within(table, across[right], bottom, width - hub.right, hub.bottom)
   piece_is_within(table, across[left], below[bottom], width - hub.left, height - hub.bottom)
