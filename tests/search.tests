@@ -24,6 +24,13 @@ test "a search that's cut short keeps the rules and its budget" (seed: u64, shar
   expect best_grid(job) <= answer.pattern.count() <= whole.pattern.count()
 }
 
+// The larger budget runs out just after the room's splits have been tried again.
+test "a pinwheel whose parts have gained isn't given up for a split with fewer copies" {
+  job = bare(192, 150, 12, 39)
+  expect fit(job, budget: 180_000).pattern.count() == 61
+  expect fit(job, budget: 185_000).pattern.count() == 61
+}
+
 test "a sheet that's too large to search still gets an answer" {
   answer = fit(bare(999_999_999, 999_999_998, 1009, 701))
   expect answer.ran_out and answer.pattern.blocks.size == 2
