@@ -16,6 +16,11 @@ const bytes_per_piece = 64
 const first_reach = 4096
 const reach_growth = 4
 
+// How a piece is filled. Each cut is an index into xs or ys, so its parts are quick to look up.
+type Plan = grid | vertical(Size) | horizontal(Size) | pinwheel(HubIndexes)
+
+data HubIndexes { left: Size, right: Size, top: Size, bottom: Size }
+
 // A piece is named by two indexes: i for its width among xs, and j for its height among ys.
 pub type Table {
   tiles: Tiles,
@@ -24,11 +29,11 @@ pub type Table {
   ys: Axis,
   counts: List<List<Int>>,  // counts[i][j] is the most copies found for the piece so far.
   blocks: List<List<Int>>,  // How many plain grids that takes, including any empty ones.
-  cuts: List<List<Cut?>>,   // The cut that gave that count, or none for a plain grid.
+  plans: List<List<Plan>>,  // The plan that gave that count.
 }
   claim @scales.size <= most_scales
-  // Every cut fits its piece, and no entry is large enough for a sum of them to overflow.
-  claim are_sound(@xs.positions, @ys.positions, @counts, @blocks, @cuts)
+  // Every plan fits its piece, and no entry is large enough for a sum of them to overflow.
+  claim are_sound(@xs.positions, @ys.positions, @counts, @blocks, @plans)
 
 pub fn Table.new(
   room: Rect,
@@ -59,8 +64,8 @@ fn Table.of_grids(
   budget.spend_on_memory(xs.positions.size * ys.positions.size, bytes_per_piece)
   counts = xs.positions.map(width => ys.positions.map(height => tiles.grid_count(width, height)))
   blocks = List.filled(xs.positions.size, List.filled(ys.positions.size, 1))
-  cuts = List.filled(xs.positions.size, List<Cut?>.filled(ys.positions.size, none))
-  Table { tiles, scales, xs, ys, counts, blocks, cuts }
+  plans = List.filled(xs.positions.size, List.filled(ys.positions.size, Plan.grid))
+  Table { tiles, scales, xs, ys, counts, blocks, plans }
 }
 
 // Pinwheels cost far more than splits, so the table is swept several times, and each sweep tries
@@ -114,7 +119,7 @@ fn Table.try_splits(edit self, i: Size, j: Size, edit budget: Budget) {
   claim budget.limit == old budget.limit
 
   budget.spend(i + j)
-  var best = Choice { count: @counts[i][j], blocks: @blocks[i][j], cut: @cuts[i][j] }
+  var best = Choice { count: @counts[i][j], blocks: @blocks[i][j], plan: @plans[i][j] }
   (across, below) = (@xs.rests[i], @ys.rests[j])
   for x in 1..i {
     budget.count_try()
@@ -122,7 +127,7 @@ fn Table.try_splits(edit self, i: Size, j: Size, edit budget: Budget) {
     if x > rest { break }
     count = @counts[x][j] + @counts[rest][j]
     if count < best.count { continue }
-    best.offer(count, @blocks[x][j] + @blocks[rest][j], :vertical(@xs.positions[x]))
+    best.offer(count, @blocks[x][j] + @blocks[rest][j], :vertical(x))
   }
 
   for y in 1..j {
@@ -131,18 +136,18 @@ fn Table.try_splits(edit self, i: Size, j: Size, edit budget: Budget) {
     if y > rest { break }
     count = @counts[i][y] + @counts[i][rest]
     if count < best.count { continue }
-    best.offer(count, @blocks[i][y] + @blocks[i][rest], :horizontal(@ys.positions[y]))
+    best.offer(count, @blocks[i][y] + @blocks[i][rest], :horizontal(y))
   }
 
   @record(i, j, best)
 }
 
 // One way to fill a piece.
-data Choice { count: Int, blocks: Int, cut: Cut? }
+data Choice { count: Int, blocks: Int, plan: Plan }
 
-fn Choice.offer(edit self, count: Int, blocks: Int, cut: Cut) {
+fn Choice.offer(edit self, count: Int, blocks: Int, plan: Plan) {
   if count > @count or (count == @count and blocks < @blocks) {
-    self = Choice { count, blocks, cut }
+    self = Choice { count, blocks, plan }
   }
 }
 
@@ -150,7 +155,7 @@ fn Table.record(edit self, i: Size, j: Size, choice: Choice) {
   proved require @has_piece(i, j) and @suits(i, j, choice)
   claim @has_axes_of(old self)
 
-  (@counts[i][j], @blocks[i][j], @cuts[i][j]) = (choice.count, choice.blocks, choice.cut)
+  (@counts[i][j], @blocks[i][j], @plans[i][j]) = (choice.count, choice.blocks, choice.plan)
 }
 
 // A height for one edge of a hub, and the copies in the two pieces that depend on it.
@@ -260,9 +265,26 @@ fn Table.better_pinwheel(
     + @blocks[left][below[top]]
     + @blocks[@xs.rests[right][left]][@ys.rests[bottom][top]]
 
+  Choice { count: best, blocks, plan: :pinwheel(HubIndexes { left, right, top, bottom }) }
+}
+
+// A piece's plan in lengths, or none for a plain grid.
+fn Table.cut_of(self, i: Size, j: Size) -> Cut? {
+  proved require @has_piece(i, j)
+  claim if result is some(cut) { cut.shrinks(@xs.positions[i], @ys.positions[j]) }
+
   (xs, ys) = (@xs.positions, @ys.positions)
-  hub = Hub { left: xs[left], right: xs[right], top: ys[top], bottom: ys[bottom] }
-  Choice { count: best, blocks, cut: :pinwheel(hub) }
+  match @plans[i][j] {
+    :grid => none
+    :vertical(x) => Cut.vertical(xs[x])
+    :horizontal(y) => Cut.horizontal(ys[y])
+    :pinwheel(at) => Cut.pinwheel(Hub {
+      left: xs[at.left],
+      right: xs[at.right],
+      top: ys[at.top],
+      bottom: ys[at.bottom],
+    })
+  }
 }
 
 // Cuts the room as the table says, until only plain grids are left.
@@ -275,7 +297,7 @@ pub fn Table.divide(self, room: Rect) -> Division {
 
     region = division.regions[at]
     (i, j) = (@xs.index_within(region.width), @ys.index_within(region.height))
-    if @cuts[i][j] is some(cut) {
+    if @cut_of(i, j) is some(cut) {
       proof cutting_takes_a_pass(division.regions, at, @xs.positions[i], @ys.positions[j], cut)
 
       // Without its slack, the region splits into the very pieces that the search counted.

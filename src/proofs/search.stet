@@ -1,13 +1,21 @@
-// Why each cut in the table fits its piece, and why no sum of its entries overflows.
+// Why each plan in the table fits its piece, and why no sum of its entries overflows.
 
 part of search
 
 // Whether these can be the table's entries for a piece of this size. The area limits both numbers.
 // A pinwheel can have two empty pieces, each of which counts as a block.
-spec fn is_sound(width: Int, height: Int, count: Int, blocks: Int, cut: Cut?) -> Bool {
-  0 <= count <= width * height
-    and 1 <= blocks <= max(2 * width * height - 1, 1)
-    and if cut is some(made) { made.shrinks(width, height) }
+spec fn is_sound(width: Int, height: Int, count: Int, blocks: Int) -> Bool {
+  0 <= count <= width * height and 1 <= blocks <= max(2 * width * height - 1, 1)
+}
+
+// Whether the plan fits this piece, and any parts that it makes are smaller than the whole.
+spec fn Plan.fits(self, i: Int, j: Int) -> Bool {
+  match self {
+    :grid => true
+    :vertical(x) => 0 < x < i and j > 0
+    :horizontal(y) => 0 < y < j and i > 0
+    :pinwheel(hub) => 0 < hub.left < hub.right < i and hub.top < hub.bottom <= j
+  }
 }
 
 spec fn has_shape<T: Exact>(entries: [List<T>], xs: [Span], ys: [Span]) -> Bool {
@@ -19,14 +27,14 @@ spec fn are_sound(
   ys: [Span],
   counts: [List<Int>],
   blocks: [List<Int>],
-  cuts: [List<Cut?>],
+  plans: [List<Plan>],
 ) -> Bool {
   has_shape(counts, xs, ys)
     and has_shape(blocks, xs, ys)
-    and has_shape(cuts, xs, ys)
+    and has_shape(plans, xs, ys)
     and every i in 0..xs.size {
       every j in 0..ys.size {
-        is_sound(xs[i], ys[j], counts[i][j], blocks[i][j], cuts[i][j])
+        is_sound(xs[i], ys[j], counts[i][j], blocks[i][j]) and plans[i][j].fits(i, j)
       }
     }
 }
@@ -39,7 +47,8 @@ spec fn Table.has_axes_of(self, other: Table) -> Bool { @xs == other.xs and @ys 
 
 spec fn Table.suits(self, i: Int, j: Int, choice: Choice) -> Bool {
   @has_piece(i, j)
-    and is_sound(@xs.positions[i], @ys.positions[j], choice.count, choice.blocks, choice.cut)
+    and is_sound(@xs.positions[i], @ys.positions[j], choice.count, choice.blocks)
+    and choice.plan.fits(i, j)
 }
 
 // A piece's entries are within the limits of any area that it fits in.
@@ -90,7 +99,6 @@ proof fn pinwheel_suits(
     ys[j],
     table.in_pinwheel(table.counts, i, j, left, right, top, bottom),
     table.in_pinwheel(table.blocks, i, j, left, right, top, bottom),
-    :pinwheel(hub),
   )
 
   (width, height, across, below) = (xs[i], ys[j], table.xs.rests[i], table.ys.rests[j])
