@@ -114,6 +114,7 @@ fn pinwheel_effort(i: Span, j: Span) -> i128 { i128(i * i) * j }
 // taking the first would slice a plain grid into strips, so the one with the fewest blocks wins.
 fn Table.try_splits(edit self, i: Size, j: Size, edit budget: Budget) {
   proved require @has_piece(i, j) and i > 0 and j > 0
+  claim if succeeds { @is_up_to_date(i, j) }
   claim budget.credit() >= (old budget).credit()
   claim @has_axes_of(old self)
   claim budget.limit == old budget.limit
@@ -151,8 +152,12 @@ fn Choice.offer(edit self, count: Int, blocks: Int, plan: Plan) {
   }
 }
 
+// This is the only place where a piece's plan changes. The budget may run out at any time, so the
+// new plan can't hold fewer copies than the old one does now.
 fn Table.record(edit self, i: Size, j: Size, choice: Choice) {
   proved require @has_piece(i, j) and @suits(i, j, choice)
+  proved require choice.count == @held_by(i, j, choice.plan) >= @held_by(i, j, @plans[i][j])
+  claim @is_up_to_date(i, j)
   claim @has_axes_of(old self)
 
   (@counts[i][j], @blocks[i][j], @plans[i][j]) = (choice.count, choice.blocks, choice.plan)
@@ -164,7 +169,7 @@ data Edge { y: Size, count: Int }
 // A pinwheel's mirror image or half turn holds as many copies, so this only tries those that wind
 // one way, and whose hub is no nearer to the right side than to the left.
 fn Table.try_pinwheels(edit self, i: Size, j: Size, edit budget: Budget) {
-  proved require @has_piece(i, j)
+  proved require @is_up_to_date(i, j)
   claim budget.credit() >= (old budget).credit()
   claim @has_axes_of(old self)
   claim budget.limit == old budget.limit
@@ -172,7 +177,11 @@ fn Table.try_pinwheels(edit self, i: Size, j: Size, edit budget: Budget) {
   bound = @bound_of(i, j, edit budget)
   var tops = List<Edge>()
   for left in 1..i {
+    invariant @is_up_to_date(i, j)
+
     for right in left + 1..Int(@xs.rests[i][left]) + 1 {
+      invariant @is_up_to_date(i, j)
+
       if @counts[i][j] >= bound { return }
       if @better_pinwheel(i, j, left, right, edit tops, edit budget) is some(choice) {
         @record(i, j, choice)
@@ -208,7 +217,10 @@ fn Table.better_pinwheel(
 ) -> Choice? {
   proved require @has_piece(i, j) and 0 < left < right < i
   claim budget.credit() >= (old budget).credit()
-  claim if succeeds and result is some(choice) { @suits(i, j, choice) }
+  claim if succeeds and result is some(choice) {
+    @suits(i, j, choice) and choice.count == @held_by(i, j, choice.plan) > @counts[i][j]
+  }
+
   claim budget.limit == old budget.limit
 
   budget.spend(2 * j)
@@ -234,8 +246,10 @@ fn Table.better_pinwheel(
   var best = @counts[i][j], best_edges: (Size, Size)? = none
   most = -1
   for y in reverse 1..j + 1 {
+    invariant best >= @counts[i][j]
     invariant if best_edges is some((top, bottom)) {
-      top < bottom <= j and best == @in_pinwheel(@counts, i, j, left, right, top, bottom)
+      top < bottom <= j
+        and best == @in_pinwheel(@counts, i, j, left, right, top, bottom) > @counts[i][j]
     }
 
     budget.count_try()
@@ -245,8 +259,10 @@ fn Table.better_pinwheel(
     budget.spend(tops.size)
     above = @ys.rests[y]
     for top in tops {
+      invariant best >= @counts[i][j]
       invariant if best_edges is some((upper, bottom)) {
-        upper < bottom <= j and best == @in_pinwheel(@counts, i, j, left, right, upper, bottom)
+        upper < bottom <= j
+          and best == @in_pinwheel(@counts, i, j, left, right, upper, bottom) > @counts[i][j]
       }
 
       budget.count_try()

@@ -1,3 +1,4 @@
+import random
 import ./bound { scales_for }
 import ./tiles { Tile }
 
@@ -16,4 +17,38 @@ test "a piece's bound is charged for the mixes of the tile that fits" {
   bound = table.bound_of(table.xs.positions.size - 1, table.ys.positions.size - 1, edit budget)
   expect bound == 100
   expect budget.spent - before >= 100 * (table.scales.size + 1)
+}
+
+// The copies that a piece would get if the search stopped now.
+fn Table.laid_out(self, i: Size, j: Size) -> Int {
+  piece = Rect { x: 0, y: 0, width: @xs.positions[i], height: @ys.positions[j] }
+  @divide(piece).regions.sum(region => @tiles.grid_count(region.width, region.height))
+}
+
+// The claims compare a plan with its parts' counts, and this compares those with what's laid out.
+// Pinwheels are only tried in some pieces, which leaves more for the later sweeps to gain.
+test "trying a piece again never loses a copy, and its count is what it holds" (seed: u64) {
+  var rng = random.new(seed), budget = Budget(Int.max_value())
+  (a, b) = (3 + rng.below(5), 8 + rng.below(6))
+  tiles = Tiles {
+    first: Tile { width: a, height: b + rng.below(2), is_turned: false },
+    second: Tile { width: b, height: a + rng.below(2), is_turned: true },
+  }
+
+  room = Rect { x: 0, y: 0, width: 80 + rng.below(20), height: 80 + rng.below(20) }
+  var table = Table(room, tiles, scales_for(tiles), Detail.all[rng.below(2)], edit budget)
+  for _ in 0..4 {
+    for i in 1..table.xs.positions.size {
+      for j in 1..table.ys.positions.size {
+        before = table.laid_out(i, j)
+        table.try_splits(i, j, edit budget)
+        after_splits = table.laid_out(i, j)
+        expect before <= after_splits == table.counts[i][j]
+
+        if rng.below(4) > 0 { continue }
+        table.try_pinwheels(i, j, edit budget)
+        expect after_splits <= table.laid_out(i, j) == table.counts[i][j]
+      }
+    }
+  }
 }

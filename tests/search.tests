@@ -1,3 +1,4 @@
+import random
 import sheetfit { Gaps, Job, Margins, fit }
 import ./helpers { bare, best_grid, expect_valid, small_job }
 import ./model { best_by_cuts }
@@ -22,6 +23,19 @@ test "a search that's cut short keeps the rules and its budget" (seed: u64, shar
   expect answer.steps <= budget and answer.upper_bound == whole.upper_bound
   expect answer.ran_out == (budget < whole.steps and not answer.is_optimal())
   expect best_grid(job) <= answer.pattern.count() <= whole.pattern.count()
+}
+
+// These jobs are large enough to take several sweeps.
+test "a larger budget never gives fewer copies" (seed: u64) {
+  var rng = random.new(seed)
+  job = bare(150 + rng.below(80), 150 + rng.below(80), 9 + rng.below(8), 20 + rng.below(20))
+  var count = 0, budget = 20_000
+  while budget < 1_000_000 {
+    answer = fit(job, budget)
+    expect answer.pattern.count() >= count
+    if not answer.ran_out { break }
+    (count, budget) = (answer.pattern.count(), budget + budget / 8)
+  }
 }
 
 // The larger budget runs out just after the room's splits have been tried again.

@@ -1,4 +1,4 @@
-// Why each plan in the table fits its piece, and why no sum of its entries overflows.
+// Why each plan in the table fits its piece, what it holds, and why no sum of entries overflows.
 
 part of search
 
@@ -49,6 +49,23 @@ spec fn Table.suits(self, i: Int, j: Int, choice: Choice) -> Bool {
   @has_piece(i, j)
     and is_sound(@xs.positions[i], @ys.positions[j], choice.count, choice.blocks)
     and choice.plan.fits(i, j)
+}
+
+// The copies that a plan gives a piece, by the counts that its parts have now.
+spec fn Table.held_by(self, i: Int, j: Int, plan: Plan) -> Int {
+  require @has_piece(i, j), plan.fits(i, j)
+
+  match plan {
+    :grid => @tiles.grid_count(@xs.positions[i], @ys.positions[j])
+    :vertical(x) => @counts[x][j] + @counts[@xs.rests[i][x]][j]
+    :horizontal(y) => @counts[i][y] + @counts[i][@ys.rests[j][y]]
+    :pinwheel(hub) => @in_pinwheel(@counts, i, j, hub.left, hub.right, hub.top, hub.bottom)
+  }
+}
+
+// A piece's count falls behind when one of its parts gains.
+spec fn Table.is_up_to_date(self, i: Int, j: Int) -> Bool {
+  @has_piece(i, j) and @counts[i][j] == @held_by(i, j, @plans[i][j])
 }
 
 // A piece's entries are within the limits of any area that it fits in.
