@@ -120,7 +120,8 @@ fn Table.try_splits(edit self, i: Size, j: Size, edit budget: Budget) {
   claim budget.limit == old budget.limit
 
   budget.spend(i + j)
-  var best = Choice { count: @counts[i][j], blocks: @blocks[i][j], plan: @plans[i][j] }
+  budget.count_try()
+  var best = @recount(i, j)
   (across, below) = (@xs.rests[i], @ys.rests[j])
   for x in 1..i {
     budget.count_try()
@@ -145,6 +146,47 @@ fn Table.try_splits(edit self, i: Size, j: Size, edit budget: Budget) {
 
 // One way to fill a piece.
 data Choice { count: Int, blocks: Int, plan: Plan }
+
+// What a piece's plan gives now. That's more than its count if a part has gained since.
+fn Table.recount(self, i: Size, j: Size) -> Choice {
+  proved require @has_piece(i, j)
+  claim result.plan == @plans[i][j] and @suits(i, j, result)
+  claim result.count == @held_by(i, j, result.plan)
+
+  plan = @plans[i][j]
+  (across, below) = (@xs.rests[i], @ys.rests[j])
+  (count, blocks) = match plan {
+    :grid => (@tiles.grid_count(@xs.positions[i], @ys.positions[j]), 1)
+    :vertical(x) => (@counts[x][j] + @counts[across[x]][j], @blocks[x][j] + @blocks[across[x]][j])
+    :horizontal(y) => (@counts[i][y] + @counts[i][below[y]], @blocks[i][y] + @blocks[i][below[y]])
+    :pinwheel(hub) => return @pinwheel(i, j, hub)
+  }
+
+  Choice { count, blocks, plan }
+}
+
+// Adds up a pinwheel's five parts.
+fn Table.pinwheel(self, i: Size, j: Size, hub: HubIndexes) -> Choice {
+  proved require @has_piece(i, j) and Plan.pinwheel(hub).fits(i, j)
+  claim result.plan == :pinwheel(hub) and @suits(i, j, result)
+  claim result.count == @held_by(i, j, result.plan)
+
+  HubIndexes { left, right, top, bottom } = hub
+  proof pinwheel_suits(self, i, j, left, right, top, bottom)
+  (across, below) = (@xs.rests[i], @ys.rests[j])
+  var choice = Choice { count: 0, blocks: 0, plan: :pinwheel(hub) }
+  @add_part(edit choice, right, top)
+  @add_part(edit choice, across[right], bottom)
+  @add_part(edit choice, across[left], below[bottom])
+  @add_part(edit choice, left, below[top])
+  @add_part(edit choice, @xs.rests[right][left], @ys.rests[bottom][top])
+  choice
+}
+
+inline fn Table.add_part(self, edit choice: Choice, i: Size, j: Size) {
+  choice.count += @counts[i][j]
+  choice.blocks += @blocks[i][j]
+}
 
 fn Choice.offer(edit self, count: Int, blocks: Int, plan: Plan) {
   if count > @count or (count == @count and blocks < @blocks) {
@@ -274,14 +316,7 @@ fn Table.better_pinwheel(
   }
 
   (top, bottom) = try best_edges
-  proof pinwheel_suits(self, i, j, left, right, top, bottom)
-  blocks = @blocks[right][top]
-    + @blocks[across[right]][bottom]
-    + @blocks[across[left]][below[bottom]]
-    + @blocks[left][below[top]]
-    + @blocks[@xs.rests[right][left]][@ys.rests[bottom][top]]
-
-  Choice { count: best, blocks, plan: :pinwheel(HubIndexes { left, right, top, bottom }) }
+  @pinwheel(i, j, HubIndexes { left, right, top, bottom })
 }
 
 // A piece's plan in lengths, or none for a plain grid.
