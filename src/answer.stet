@@ -52,6 +52,7 @@ pub fn solve(job: Job, limit: Int) -> Answer {
   require limit >= 0
   claim result.pattern.job == job
   claim 0 <= result.steps <= limit
+  claim Budget.new.calls.size <= 1  // No stage starts again with a fresh budget.
 
   upper_bound = job_bound(job)
   var best = plain_grid(job), budget = Budget(limit), ran_out = false

@@ -3,7 +3,8 @@
 // The search calls count_try for each thing that it tries, and has to prove there that it has
 // already paid. That ties what's spent to the work, and costs nothing at run time.
 
-pub type Budget {
+// It's unique so that no work can be charged to a copy.
+pub unique type Budget {
   pub readonly limit: Int,
   pub readonly spent: Int,
   pub readonly tries: ProofOnly<Int>,
