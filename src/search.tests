@@ -19,6 +19,22 @@ test "a piece's bound is charged for the mixes of the tile that fits" {
   expect budget.spent - before >= 100 * (table.scales.size + 1)
 }
 
+fn drawn_table(
+  edit rng: random.Rng,
+  least_side: Int,
+  detail: Detail,
+  edit budget: Budget,
+) -> Table {
+  (a, b) = (3 + rng.below(5), 8 + rng.below(6))
+  tiles = Tiles {
+    first: Tile { width: a, height: b + rng.below(2), is_turned: false },
+    second: Tile { width: b, height: a + rng.below(2), is_turned: true },
+  }
+
+  room = Rect { x: 0, y: 0, width: least_side + rng.below(20), height: least_side + rng.below(20) }
+  Table(room, tiles, scales_for(tiles), detail, edit budget)
+}
+
 // The copies that a piece would get if the search stopped now.
 fn Table.laid_out(self, i: Size, j: Size) -> Int {
   piece = Rect { x: 0, y: 0, width: @xs.positions[i], height: @ys.positions[j] }
@@ -27,16 +43,9 @@ fn Table.laid_out(self, i: Size, j: Size) -> Int {
 
 // The claims compare a plan with its parts' counts, and this compares those with what's laid out.
 // Pinwheels are only tried in some pieces, which leaves more for the later sweeps to gain.
-test "trying a piece again never loses a copy, and its count is what it holds" (seed: u64) {
+fn expect_no_copy_is_lost(seed: u64, detail: Detail) {
   var rng = random.new(seed), budget = Budget(Int.max_value())
-  (a, b) = (3 + rng.below(5), 8 + rng.below(6))
-  tiles = Tiles {
-    first: Tile { width: a, height: b + rng.below(2), is_turned: false },
-    second: Tile { width: b, height: a + rng.below(2), is_turned: true },
-  }
-
-  room = Rect { x: 0, y: 0, width: 80 + rng.below(20), height: 80 + rng.below(20) }
-  var table = Table(room, tiles, scales_for(tiles), Detail.all[rng.below(2)], edit budget)
+  var table = drawn_table(edit rng, 80, detail, edit budget)
   for _ in 0..4 {
     for i in 1..table.xs.positions.size {
       for j in 1..table.ys.positions.size {
@@ -48,6 +57,53 @@ test "trying a piece again never loses a copy, and its count is what it holds" (
         if rng.below(4) > 0 { continue }
         table.try_pinwheels(i, j, edit budget)
         expect after_splits <= table.laid_out(i, j) == table.counts[i][j]
+      }
+    }
+  }
+}
+
+test "trying a piece again never loses a copy, and its count is what it holds" (
+  seed: u64,
+  detail: Detail,
+) {
+  expect_no_copy_is_lost(seed, detail)
+}
+
+// Few seeds give a pinwheel whose count has fallen behind, as this one does.
+test "a piece keeps a pinwheel whose parts have gained" {
+  expect_no_copy_is_lost(17038208516919104619, :full)
+}
+
+// Each split of a piece, as the copies in it and whether its cut is past the middle.
+fn Table.splits(self, i: Size, j: Size) -> List<(Int, Bool)> {
+  var splits = List<(Int, Bool)>()
+  for x in 1..i {
+    rest = @xs.index_within(@xs.positions[i] - @xs.positions[x])
+    splits.push((@counts[x][j] + @counts[rest][j], x > rest))
+  }
+
+  for y in 1..j {
+    rest = @ys.index_within(@ys.positions[j] - @ys.positions[y])
+    splits.push((@counts[i][y] + @counts[i][rest], y > rest))
+  }
+
+  splits
+}
+
+// A cut past the middle isn't tried. It may just trim the piece down to a pinwheel, so matching it
+// can take the piece's own pinwheels, and positions that a rough axis lacks.
+test "no split beats the chosen one, even at the very middle" (seed: u64, detail: Detail) {
+  var rng = random.new(seed), budget = Budget(Int.max_value())
+  var table = drawn_table(edit rng, 40, detail, edit budget)
+  for i in 1..table.xs.positions.size {
+    for j in 1..table.ys.positions.size {
+      splits = table.splits(i, j)
+      table.try_splits(i, j, edit budget)
+      expect splits.all(((count, is_past_middle)) => is_past_middle or count <= table.counts[i][j])
+
+      table.try_pinwheels(i, j, edit budget)
+      if detail == :full {
+        expect splits.all(((count, _)) => count <= table.counts[i][j])
       }
     }
   }
