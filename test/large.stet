@@ -41,5 +41,13 @@ fn main() -> u8 {
     if count <= 1_000_000 and answer.pattern.copies().size != count { return 1 }
   }
 
+  // Only a pinwheel brings these slats up to their bound, and the default can't pay to find it.
+  slats = job_of(2440, 2440, 1400, 10)
+  answer = fit(slats, budget: 2 * default_budget)
+  Console.print(
+    "slats, with twice the budget: {answer.pattern.count()} copies, {answer.steps} steps"
+  )
+  if answer.pattern.count() != 416 or not answer.is_optimal() { return 1 }
+
   0
 }

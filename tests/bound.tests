@@ -30,13 +30,27 @@ test "an empty pattern is optimal if nothing fits" {
   expect answer.upper_bound == 0 and answer.is_optimal()
 }
 
-test "the bound is never looser than the area" (seed: u64) {
-  job = small_job(seed)
+fn expect_bound_is_within_area(job: Job) {
   (across, down) = (job.gaps.horizontal, job.gaps.vertical)
   area = (job.sheet.width + across) * (job.sheet.height + down)
   upright = (job.item.width + across) * (job.item.height + down)
   turned = (job.item.height + across) * (job.item.width + down)
   expect fit(job, budget: 0).upper_bound <= area / min(upright, turned)
+}
+
+test "the bound is never looser than the area" (seed: u64, any_job: Job) {
+  expect_bound_is_within_area(small_job(seed))
+  expect_bound_is_within_area(any_job)
+}
+
+test "the bound is as tight whichever gap is the wider" {
+  job = each(
+    Job { ..bare(10, 16, 2, 6), gaps: Gaps { horizontal: 2 } },
+    Job { ..bare(16, 10, 6, 2), gaps: Gaps { vertical: 2 } },
+  )
+
+  answer = fit(job)
+  expect answer.pattern.count() == 10 and answer.is_optimal()
 }
 
 test "nearly every small job is proven optimal" {
