@@ -39,7 +39,7 @@ Lengths are whole numbers up to 1,000,000,000, all in one unit. For fractions, p
 |-|-|
 | `answer.pattern` | The best pattern that was found |
 | `answer.mirror_images()` | That pattern mirrored left to right, top to bottom, and both ways |
-| `answer.upper_bound` | A count that no arrangement can exceed |
+| `answer.upper_bound` | A count that no arrangement can exceed, unless it tilts copies |
 | `answer.shortfall()` | The bound minus the count: the most copies that could have been missed |
 | `answer.is_optimal()` | Whether the count equals the bound |
 | `answer.steps`, `answer.ran_out` | How much budget was used, and whether more might find more copies |
@@ -50,12 +50,14 @@ Lengths are whole numbers up to 1,000,000,000, all in one unit. For fractions, p
 
 A pattern that isn't called optimal may still be the best there is. But a few sheets do have a better arrangement than any that's made of splits and pinwheels. For 7 by 3 in 43 by 26 it finds 52 copies, and its bound of 53 can be reached.
 
+The bound, and so "optimal", is for copies whose sides are parallel to the sheet's. Four squares of 100 are optimal on a square sheet of 271, though five fit if one is tilted.
+
 ## The budget
-`fit(job, budget: 1_000_000)` limits the search to that many steps, and the same call always gives the same answer. A step takes a nanosecond or two, and pays for about one byte of memory. So the default of 200,000,000 takes up to about half a second and 200 MB.
+`fit(job, budget: 1_000_000)` limits the search to that many steps, and the same call always gives the same answer. A step takes a nanosecond or two, and pays for about one byte of memory. So the default of 200,000,000 takes about half a second if it's all used, or nearer a second on the worst jobs, and up to 200 MB. A larger budget never gives fewer copies, but nothing else limits memory, so a huge budget on a large sheet can use it all.
 
-Jobs of up to a hundred copies mostly take a millisecond or less, and nearly all are proven optimal. With thousands of copies the default often runs out, typically within 0.1% of the bound.
+Jobs of up to a hundred copies mostly take a millisecond or less, and nearly all are proven optimal. With thousands of copies the default often runs out, typically within 0.1% of the bound. Long, thin items can fall much further short. For 1400 by 10 in 2440 by 2440, the default finds 358 copies and twice that budget finds all 416. So look at `shortfall()` when `ran_out` is true.
 
-The upper bound, and the best split into two plain grids, are worked out even with a budget of 0. They take microseconds, or under 10 ms at the largest sizes. Nor is the budget charged for turning what the search found into a pattern, so that's kept even if the budget runs out.
+The upper bound, and the best split into two plain grids, are worked out even with a budget of 0. They take microseconds, or about 10 ms at the largest sizes. Nor is the budget charged for turning what the search found into a pattern, so that's kept even if the budget runs out.
 
 ## What's proved
 These hold for every job and budget:
@@ -66,11 +68,13 @@ These hold for every job and budget:
 - No arrangement has more copies than `upper_bound`. That covers every arrangement at whole-number positions with sides parallel to the sheet's, and not only those that the search tries.
 - `is_optimal()` is true exactly when the count equals the bound, and `shortfall()` is their difference, which is never negative.
 - Each mirror image has the reflection of every copy and no others, and keeps the same margins and gaps. `mirror_images()` has them in the order above.
-- `steps` is never more than the budget.
+- `steps` is never more than the budget, and all of a call's searching draws on that one budget.
+- The search only replaces a piece's cut with one whose parts hold at least as many copies, by their counts at that time.
 - The search pays a step in advance for each piece that it visits, and for each split, pinwheel and edge of a pinwheel that it tries. The proof counts those where the loops call `count_try`, so a new loop has to call it too. What's charged for building the tables, and for each piece's bound, is only tested.
 
 These are only tested:
 - A search that doesn't run out finds as many copies as trying every split and pinwheel does, and matches well-known pallet results. The proofs would allow one that never beat two grids.
+- A larger budget never gives fewer copies, and the search's counts match what's laid out.
 - `steps` is all that the search was charged, and `ran_out` says whether the budget cut it short.
 - A piece's bound is charged for the tile that fits in it.
 - A call allocates at most 1.25 bytes for each step, and a few KB more, on jobs of each shape with budgets of up to a few million.
@@ -78,7 +82,7 @@ These are only tested:
 - A plain grid starts at the top left margins.
 - The largest jobs finish in time with the default budget, including the work that isn't charged. The figures for time and memory under "The budget" were measured by hand.
 
-The proofs that nothing panics or loops forever rest on the package's claims, so many of its indexes and sums are still checked at run time. For the same reason, `stet add` reports 2 guards and a loop that the claims "may rule out", and a program's own `must not panic` or `must terminate` doesn't accept calls to the package. `must only panic explicitly` does.
+The proofs that nothing panics or loops forever rest on the package's claims, so many of its indexes and sums are still checked at run time. For the same reason, `stet add` reports a loop that the claims "may rule out", and a program's own `must not panic` or `must terminate` doesn't accept calls to the package. `must only panic explicitly` does.
 
 ## How it works
 A copy and its gaps make a tile (src/tiles.stet). The search cuts only at positions that sums of the tiles' sides can reach (src/axis.stet), and fills a table with the best split or five-block pinwheel for each size of piece (src/search.stet). The bound rescales the item to remove slack (src/bound.stet), and then counts marked diagonals (src/stripes.stet). The rules that the proofs refer to are in src/job.stet, and the longer proofs are in src/proofs/.

@@ -11,7 +11,7 @@ import ./two_grids { two_grids }
 
 pub type Answer {
   pub readonly pattern: Pattern,  // The best that was found.
-  pub readonly upper_bound: Int,  // No arrangement of any kind has more copies.
+  pub readonly upper_bound: Int,  // No arrangement without tilted copies has more.
   pub readonly steps: Int,        // How much of the budget was used.
   pub readonly ran_out: Bool,     // If this is false, a larger budget wouldn't find more copies.
 }
