@@ -90,7 +90,7 @@ fn bound_at(width: Span, height: Span, tiles: Tiles, scale: Scale) -> Int? {
 
     // The moved tiles are a packing of a by b pieces, which is what most_pieces limits.
     spec moved = Layout { boxes: layout.boxes.map(box => moved_box(box, across, down)) }
-    prove have_sides(moved.boxes, scale.a, scale.b)
+    prove have_sides(moved.boxes, scale.a, scale.b)  // Either way round.
   }
 
   bound

@@ -122,7 +122,7 @@ proof fn pinwheel_suits(
 
   // The areas of the five pieces add up to the whole.
   piece_is_within(table, right, top, hub.right, hub.top)
-  piece_is_within(table, across[right], bottom, width - hub.right, hub.bottom)
+  piece_is_within(table, across[right], bottom, width - hub.right, hub.bottom)  // Top right.
   piece_is_within(table, across[left], below[bottom], width - hub.left, height - hub.bottom)
   piece_is_within(table, left, below[top], hub.left, height - hub.top)  // The last outer piece.
   piece_is_within(
