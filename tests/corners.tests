@@ -1,0 +1,49 @@
+// Long strips, on boards where the default budget runs out before the search finds a pinwheel.
+
+import sheetfit { Gaps, Job, Margins, fit }
+import ./helpers { bare, expect_valid }
+
+test "long strips fill the board as four bundles do" {
+  (job, count) = each(
+    (bare(2440, 2440, 1296, 8), 572),
+    (bare(2440, 2440, 1400, 10), 416),
+    (bare(2800, 2070, 1422, 7), 576),
+    (bare(2070, 2800, 1422, 7), 576),
+  )
+
+  answer = fit(job)
+  expect answer.pattern.count() == count
+  expect answer.is_optimal() and not answer.ran_out
+  expect_valid(job, answer.pattern)
+}
+
+test "strips that may not be turned stay in one grid" {
+  copies = fit(Job { ..bare(2440, 2440, 1400, 10), may_turn: false }).pattern.copies()
+  expect copies.size == 244 and copies.all(one => not one.is_turned)
+}
+
+test "bundles keep uneven margins and gaps, and so do their mirror images" {
+  job = Job {
+    ..bare(2440, 2440, 1300, 6),
+    margins: Margins { left: 10, right: 20, top: 15, bottom: 5 },
+    gaps: Gaps { horizontal: 3, vertical: 2 },
+  }
+
+  answer = fit(job)
+  expect answer.pattern.count() == 526
+  expect answer.is_optimal()
+  for pattern in [answer.pattern] + answer.mirror_images() { expect_valid(job, pattern) }
+}
+
+test "bundles are used even if they fall short of the bound" {
+  job = Job {
+    ..bare(2070, 2800, 1041, 6),
+    margins: Margins { left: 12, right: 1, top: 0, bottom: 13 },
+    gaps: Gaps { horizontal: 0, vertical: 1 },
+  }
+
+  answer = fit(job)
+  expect answer.pattern.count() >= 876
+  expect answer.upper_bound == 880 and answer.ran_out == not answer.is_optimal()
+  expect_valid(job, answer.pattern)
+}
