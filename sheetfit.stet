@@ -37,6 +37,10 @@ pub fn fit(job: Job, budget: Steps = default_budget) -> Answer uses nothing {
   claim result.pattern.job == job
   claim job.no_grid_beats(result.pattern.size())
   claim job.no_split_beats(result.pattern.size())
+  claim if budget >= default_budget and job.may_turn and result.upper_bound <= 5000 {
+    job.no_corner_pattern_beats(result.pattern.size())
+  }
+
   claim job.nothing_beats(result.upper_bound)
   claim 0 <= result.steps <= budget
 

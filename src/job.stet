@@ -45,8 +45,11 @@ pub spec fn Job.accepts(self, one: Placement) -> Bool {
     one.width == @item.width and one.height == @item.height
   }
 
-  has_item_size
-    and @margins.left <= one.x
+  has_item_size and @is_inside_margins(one)
+}
+
+pub spec fn Job.is_inside_margins(self, one: Placement) -> Bool {
+  @margins.left <= one.x
     and one.x + one.width <= @sheet.width - @margins.right
     and @margins.top <= one.y
     and one.y + one.height <= @sheet.height - @margins.bottom
@@ -113,6 +116,68 @@ pub spec fn Job.no_split_beats(self, count: Int) -> Bool {
     and every y in 0..=height {
       @best_grid(width, y) + @best_grid(width, height - y - @gaps.vertical) <= count
     }
+}
+
+// A plain grid's size in copies. It's empty if either number is 0.
+pub spec data Grid { columns: Length, rows: Length }
+
+// A plain grid in each corner inside the margins. They're upright and turned by turns.
+pub spec data CornerPattern {
+  top_left: Grid,
+  top_right: Grid,
+  bottom_right: Grid,
+  bottom_left: Grid,
+  is_top_left_turned: Bool,
+}
+
+pub spec fn Grid.count(self) -> Int { @columns * @rows }
+
+pub spec fn CornerPattern.count(self) -> Int {
+  @top_left.count() + @top_right.count() + @bottom_right.count() + @bottom_left.count()
+}
+
+// The rectangle around a grid's copies, when it's pushed into one of the corners.
+pub spec fn outline(
+  job: Job,
+  grid: Grid,
+  is_turned: Bool,
+  at_right: Bool,
+  at_bottom: Bool,
+) -> Placement {
+  copy_width = if is_turned { job.item.height } else { job.item.width }
+  copy_height = if is_turned { job.item.width } else { job.item.height }
+  width = grid.columns * (copy_width + job.gaps.horizontal) - job.gaps.horizontal
+  height = grid.rows * (copy_height + job.gaps.vertical) - job.gaps.vertical
+  x = if at_right { job.sheet.width - job.margins.right - width } else { job.margins.left }
+  y = if at_bottom { job.sheet.height - job.margins.bottom - height } else { job.margins.top }
+  Placement { x, y, width, height, is_turned }
+}
+
+// Whether the grids that aren't empty stay inside the margins, and keep the gaps from each other.
+pub spec fn has_room_for(job: Job, pattern: CornerPattern) -> Bool {
+  is_turned = pattern.is_top_left_turned
+  grids = [pattern.top_left, pattern.top_right, pattern.bottom_right, pattern.bottom_left]
+  outlines = [
+    outline(job, grids[0], is_turned, false, false),
+    outline(job, grids[1], not is_turned, true, false),
+    outline(job, grids[2], is_turned, true, true),
+    outline(job, grids[3], not is_turned, false, true),
+  ]
+
+  every i in 0..4 {
+    if grids[i].count() > 0 {
+      job.is_inside_margins(outlines[i]) and every j in 0..i {
+        if grids[j].count() > 0 { job.gaps.separate(outlines[i], outlines[j]) }
+      }
+    }
+  }
+}
+
+// Rule 10: no corner pattern that there's room for has more copies than this.
+pub spec fn Job.no_corner_pattern_beats(self, count: Int) -> Bool {
+  every pattern: CornerPattern {
+    if has_room_for(self, pattern) { pattern.count() <= count }
+  }
 }
 
 // Rule 6, for one copy: its image is as far from one margin as it is from the opposite one.

@@ -1,7 +1,9 @@
 // Long strips, on boards where the default budget runs out before the search finds a pinwheel.
 
+import random
 import sheetfit { Gaps, Job, Margins, fit }
 import ./helpers { bare, expect_valid }
+import ./model { best_by_bundles }
 
 test "long strips fill the board as four bundles do" {
   (job, count) = each(
@@ -46,4 +48,27 @@ test "bundles are used even if they fall short of the bound" {
   expect answer.pattern.count() >= 876
   expect answer.upper_bound == 880 and answer.ran_out == not answer.is_optimal()
   expect_valid(job, answer.pattern)
+}
+
+// The strips are about half as long as the board, so one grid leaves much of it empty.
+fn strip_job(seed: u64) -> Job {
+  var rng = random.new(seed)
+  (width, height) = [(2440, 2440), (2800, 2070), (2070, 2800), (3050, 2050)][rng.below(4)]
+  Job {
+    ..bare(width, height, 900 + rng.below(600), 4 + rng.below(4)),
+    margins: Margins {
+      left: rng.below(20),
+      right: rng.below(20),
+      top: rng.below(20),
+      bottom: rng.below(20),
+    },
+    gaps: Gaps { horizontal: rng.below(2), vertical: rng.below(2) },
+  }
+}
+
+test "no pinwheel of four bundles beats the answer" (seed: u64) {
+  job = strip_job(seed)
+  pattern = fit(job).pattern
+  expect pattern.count() >= best_by_bundles(job)
+  expect_valid(job, pattern)
 }

@@ -1,4 +1,4 @@
-// Slow searches that try a cut at every whole number. They share no code with the package.
+// Slow searches that try every cut of some kind. They share no code with the package.
 
 import sheetfit { Job, Margins }
 import ./helpers { best_grid }
@@ -21,6 +21,36 @@ pub fn best_by_one_split(job: Job) -> Int {
   }
 
   most
+}
+
+// The most copies in a pinwheel of four bundles, for an item that's wider than it's high. Each
+// bundle is kept to its piece by wider margins.
+pub fn best_by_bundles(job: Job) -> Int {
+  (sheet, margins, gaps) = (job.sheet, job.margins, job.gaps)
+  (across, down) = (sheet.width + gaps.horizontal, sheet.height + gaps.vertical)
+  var most = 0
+  for (x1, x2) in cut_pairs(margins.left, across - margins.right, job.item.width + gaps.horizontal) {
+    for (y1, y2) in cut_pairs(margins.top, down - margins.bottom, job.item.width + gaps.vertical) {
+      pieces = [
+        Margins { ..margins, right: across - x1, bottom: down - y2 },
+        Margins { ..margins, left: x1, bottom: down - y1 },
+        Margins { ..margins, left: x2, top: y1 },
+        Margins { ..margins, right: across - x2, top: y2 },
+      ]
+
+      most = max(most, pieces.sum(piece => best_grid(Job { ..job, margins: piece })))
+    }
+  }
+
+  most
+}
+
+// Each two cuts, in order, that are a whole number of lengths from the start or from the end.
+fn cut_pairs(start: Int, end: Int, length: Int) -> List<(Int, Int)> {
+  var cuts = List<Int>()
+  for run in 0..=end - start by length { cuts.extend([start + run, end - run]) }
+
+  cuts.flat_map(first => cuts.filter(second => first <= second).map(second => (first, second)))
 }
 
 // The most copies that straight splits and pinwheels can give.
