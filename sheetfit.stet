@@ -30,7 +30,7 @@ pub type Mirror = job.Mirror
 // A step of the search takes a nanosecond or two, or pays for about one byte of memory.
 pub type Steps = Int where it >= 0
 
-pub const default_budget = 200_000_000
+pub const default_budget = answer.default_budget
 
 // Returns the best pattern that it finds within the budget, and a count that none can exceed.
 pub fn fit(job: Job, budget: Steps = default_budget) -> Answer uses nothing {

@@ -3,11 +3,17 @@
 import ./axis { Detail }
 import ./bound { job_bound, scales_for }
 import ./budget { Budget, OutOfSteps }
+import ./corners { corner_grids }
 import ./job { Arrangement, Job, Mirror }
 import ./pattern { Pattern, fill, keep_better, plain_grid }
 import ./search { Table }
 import ./tiles { room_of, tiles_of }
 import ./two_grids { two_grids }
+
+pub const default_budget = 200_000_000
+
+// The corner patterns aren't charged to the budget, so they're only tried up to this bound.
+const most_copies_for_corners = 5000
 
 pub type Answer {
   pub readonly pattern: Pattern,  // The best that was found.
@@ -52,6 +58,10 @@ pub fn solve(job: Job, limit: Int) -> Answer {
   require limit >= 0
   claim result.pattern.job == job
   claim 0 <= result.steps <= limit
+  claim if job.may_turn and wants_corners(limit, result.upper_bound) {
+    job.no_corner_pattern_beats(result.pattern.size())
+  }
+
   claim Budget.new.calls.size <= 1  // No stage starts again with a fresh budget.
 
   upper_bound = job_bound(job)
@@ -61,12 +71,23 @@ pub fn solve(job: Job, limit: Int) -> Answer {
   // The rough search comes first, since on a large sheet the full one may be out of reach.
   for detail in Detail.all {
     if ran_out or best.count() >= upper_bound { break }
-    search(edit best, upper_bound, detail, edit budget) catch OutOfSteps(_) {
-      ran_out = best.count() < upper_bound
-    }
+    search(edit best, upper_bound, detail, edit budget) catch OutOfSteps(_) { ran_out = true }
   }
 
+  // These come last, so a job that the search solves doesn't wait for them.
+  proof corners.bound_covers_corners(job, upper_bound)
+  if wants_corners(limit, upper_bound) and best.count() < upper_bound {
+    keep_better(edit best, fill(job, corner_grids(job)))
+  }
+
+  ran_out = ran_out and best.count() < upper_bound
   Answer { pattern: best, upper_bound, steps: budget.spent, ran_out }
+}
+
+// A budget below the default asks for a quick answer, so it gets no more work that it doesn't pay
+// for.
+fn wants_corners(limit: Int, upper_bound: Int) -> Bool {
+  limit >= default_budget and upper_bound <= most_copies_for_corners
 }
 
 // What was found before the budget ran out is still kept.

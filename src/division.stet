@@ -43,6 +43,14 @@ pub fn Division.new(room: Rect) -> Division {
   Division { room, regions: [room] }
 }
 
+// For regions that weren't made by cuts. The caller has to show that they fit together.
+pub fn Division.of(room: Rect, take regions: List<Rect>) -> Division {
+  proved require room.is_divided_into(regions) and total_area(regions) <= room.area()
+  claim result.room == room and result.regions == old regions
+
+  Division { room, regions }
+}
+
 // Gives up whatever lies outside the given size, at a region's right and bottom.
 pub fn Division.trim(edit self, at: Size, width: Span, height: Span) {
   require at < @regions.size and width <= @regions[at].width and height <= @regions[at].height

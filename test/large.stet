@@ -22,6 +22,7 @@ fn main() -> u8 {
     ("a long roll", job_of(14_906, 49, 9, 5)),
     ("a tall roll", job_of(49, 14_906, 5, 9)),
     ("slivers", job_of(3746, 845, 4, 297)),
+    ("the most corner patterns", job_of(12_000, 10_000, 163, 149)),
     ("the smallest item", job_of(most - 1, most - 3, 5, 3)),
     (
       "the slowest bound",
@@ -41,13 +42,15 @@ fn main() -> u8 {
     if count <= 1_000_000 and answer.pattern.copies().size != count { return 1 }
   }
 
-  // Only a pinwheel brings these slats up to their bound, and the default can't pay to find it.
-  slats = job_of(2440, 2440, 1400, 10)
+  // No corner pattern brings these slats up to their bound, and the default can't pay for the
+  // search that does.
+  slats = job_of(2440, 2440, 890, 11)
+  if fit(slats).is_optimal() { return 1 }
   answer = fit(slats, budget: 2 * default_budget)
   Console.print(
     "slats, with twice the budget: {answer.pattern.count()} copies, {answer.steps} steps"
   )
-  if answer.pattern.count() != 416 or not answer.is_optimal() { return 1 }
+  if answer.pattern.count() != 601 or not answer.is_optimal() { return 1 }
 
   0
 }

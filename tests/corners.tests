@@ -1,7 +1,7 @@
 // Long strips, on boards where the default budget runs out before the search finds a pinwheel.
 
 import random
-import sheetfit { Gaps, Job, Margins, fit }
+import sheetfit { Gaps, Job, Margins, default_budget, fit }
 import ./helpers { bare, expect_valid }
 import ./model { best_by_bundles }
 
@@ -48,6 +48,25 @@ test "bundles are used even if they fall short of the bound" {
   expect answer.pattern.count() >= 876
   expect answer.upper_bound == 880 and answer.ran_out == not answer.is_optimal()
   expect_valid(job, answer.pattern)
+}
+
+test "a bound of exactly 5,000 is within the limit" {
+  answer = fit(bare(5200, 5200, 2700, 2))
+  expect answer.pattern.count() == 5000 and answer.is_optimal()
+}
+
+test "bundles are tried from the default budget up, and cost no steps" {
+  job = bare(2440, 2440, 1296, 8)
+  (below, at, above) = (fit(job, default_budget - 1), fit(job), fit(job, default_budget + 1))
+  expect below.pattern.count() == 448 and below.ran_out
+  expect at.pattern.count() == 572 and above.pattern.count() == 572
+  expect below.steps == at.steps
+}
+
+// Trying each corner pattern would take years, though the bound is low.
+test "a long sheet that no copy fits on is answered at once" {
+  most = 1_000_000_000
+  expect fit(each(bare(most, 1, 3, 2), bare(1, most, 3, 2))).is_optimal()
 }
 
 // The strips are about half as long as the board, so one grid leaves much of it empty.

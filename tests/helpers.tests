@@ -45,7 +45,7 @@ pub fn expect_valid(job: Job, pattern: Pattern) {
   }
 }
 
-fn are_apart(gaps: Gaps, a: Placement, b: Placement) -> Bool {
+pub fn are_apart(gaps: Gaps, a: Placement, b: Placement) -> Bool {
   across = max(a.x, b.x) - min(a.x + a.width, b.x + b.width)
   down = max(a.y, b.y) - min(a.y + a.height, b.y + b.height)
   across >= gaps.horizontal or down >= gaps.vertical

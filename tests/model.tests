@@ -1,7 +1,7 @@
 // Slow searches that try every cut of some kind. They share no code with the package.
 
-import sheetfit { Job, Margins }
-import ./helpers { best_grid }
+import sheetfit { Job, Margins, Placement }
+import ./helpers { are_apart, best_grid }
 
 // The most copies in two plain grids, side by side or one below the other. Each grid is kept to its
 // side of the cut by a wider margin.
@@ -29,7 +29,11 @@ pub fn best_by_bundles(job: Job) -> Int {
   (sheet, margins, gaps) = (job.sheet, job.margins, job.gaps)
   (across, down) = (sheet.width + gaps.horizontal, sheet.height + gaps.vertical)
   var most = 0
-  for (x1, x2) in cut_pairs(margins.left, across - margins.right, job.item.width + gaps.horizontal) {
+  for (x1, x2) in cut_pairs(
+    margins.left,
+    across - margins.right,
+    job.item.width + gaps.horizontal,
+  ) {
     for (y1, y2) in cut_pairs(margins.top, down - margins.bottom, job.item.width + gaps.vertical) {
       pieces = [
         Margins { ..margins, right: across - x1, bottom: down - y2 },
@@ -51,6 +55,53 @@ fn cut_pairs(start: Int, end: Int, length: Int) -> List<(Int, Int)> {
   for run in 0..=end - start by length { cuts.extend([start + run, end - run]) }
 
   cuts.flat_map(first => cuts.filter(second => first <= second).map(second => (first, second)))
+}
+
+// A grid's copies, and the rectangle around them.
+data Bundle { count: Int, outline: Placement }
+
+// The most copies in a plain grid at each corner, upright and turned by turns.
+pub fn best_by_corners(job: Job) -> Int {
+  max(best_from_corner(job, [], false), best_from_corner(job, [], true))
+}
+
+// The most copies that the remaining corners can add, going clockwise from the top left.
+fn best_from_corner(job: Job, placed: [Bundle], is_turned: Bool) -> Int {
+  if placed.size == 4 { return 0 }
+
+  var most = 0
+  for bundle in bundles(job, is_turned, placed.size is 1 | 2, placed.size >= 2) {
+    is_clear = bundle.count == 0
+      or placed.all(other => other.count == 0 or are_apart(job.gaps, bundle.outline, other.outline))
+    if is_clear {
+      most = max(most, bundle.count + best_from_corner(job, placed + [bundle], not is_turned))
+    }
+  }
+
+  most
+}
+
+// Each grid that fits in one corner, after an empty one.
+fn bundles(job: Job, is_turned: Bool, at_right: Bool, at_bottom: Bool) -> List<Bundle> {
+  (sheet, item, margins, gaps) = (job.sheet, job.item, job.margins, job.gaps)
+  (across, down) = if is_turned { (item.height, item.width) } else { (item.width, item.height) }
+  (right, bottom) = (sheet.width - margins.right, sheet.height - margins.bottom)
+  nowhere = Placement { x: 0, y: 0, width: 0, height: 0, is_turned }
+  var found: List<Bundle> = [Bundle { count: 0, outline: nowhere }]
+  for columns in 1..=sheet.width {
+    for rows in 1..=sheet.height {
+      width = columns * across + (columns - 1) * gaps.horizontal
+      height = rows * down + (rows - 1) * gaps.vertical
+      if margins.left + width > right or margins.top + height > bottom { break }
+
+      x = if at_right { right - width } else { margins.left }
+      y = if at_bottom { bottom - height } else { margins.top }
+      outline = Placement { x, y, width, height, is_turned }
+      found.push(Bundle { count: columns * rows, outline })
+    }
+  }
+
+  found
 }
 
 // The most copies that straight splits and pinwheels can give.

@@ -1,17 +1,24 @@
 import random
-import sheetfit { Gaps, Job, Margins, fit }
+import sheetfit { Gaps, Job, Margins, default_budget, fit }
 import ./helpers { bare, best_grid, expect_valid, small_job }
 import ./model { best_by_cuts }
 
+// The second leaves out the corner patterns, which could make up for what the search missed.
+const ample_budgets = [default_budget, default_budget - 1]
+
 test "the search finds as many copies as trying every cut does" (seed: u64) {
   job = small_job(seed)
-  answer = fit(job)
-  expect not answer.ran_out and answer.pattern.count() == best_by_cuts(job)
+  most = best_by_cuts(job)
+  for budget in ample_budgets {
+    answer = fit(job, budget)
+    expect not answer.ran_out and answer.pattern.count() == most
+  }
 }
 
 test "splits within splits beat two grids" {
   job = bare(12, 11, 5, 2)
-  expect fit(job, budget: 0).pattern.count() == 12 and fit(job).pattern.count() == 13
+  expect fit(job, budget: 0).pattern.count() == 12
+  expect fit(job, each(ample_budgets)).pattern.count() == 13
 }
 
 test "a search that's cut short keeps the rules and its budget" (seed: u64, share: u8) {
@@ -67,7 +74,7 @@ test "well-known pallets get their well-known counts" {
     (bare(300, 200, 21, 19), 149),
   )
 
-  pattern = fit(job).pattern
+  pattern = fit(job, each(ample_budgets)).pattern
   expect_valid(job, pattern)
   expect pattern.count() == count
 }
@@ -94,7 +101,7 @@ test "a grid isn't sliced into strips for no gain" {
 test "the full search finds what the rough one misses" {
   (job, count) =
     each((bare(90, 133, 21, 12), 47), (bare(187, 124, 20, 22), 51), (bare(131, 81, 10, 17), 62))
-  answer = fit(job)
+  answer = fit(job, each(ample_budgets))
   expect_valid(job, answer.pattern)
   expect answer.pattern.count() == count and answer.is_optimal()
 }

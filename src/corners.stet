@@ -1,0 +1,227 @@
+// Finds the best corner pattern, which is a plain grid in each corner of the room. That suits long,
+// thin items, which have so many positions that the search may never reach a pinwheel.
+//
+//          +--------+------+
+//          |  wide  |      |
+//          +------+-+ tall |
+//          |      | |      |
+//          | tall +-+------+
+//          |      |  wide  |
+//          +------+--------+
+//
+// Only a few tiles fit end to end, however thin they are. So this tries each number of columns for
+// the wide tiles and of rows for the tall ones, and works out how thick the grids can then be.
+
+part proofs/corners
+
+import ./division { Division }
+import ./job { Arrangement, CornerPattern, Grid, Job, has_room_for }
+import ./pattern { blocks_keep_the_rules, fill }
+import ./tiles { Pitch, Rect, Span, Tile, Tiles, room_of, tile_of, tiles_of, total_area }
+
+// A number for each of two grids in opposite corners.
+data Pair { upper: Span = 0, lower: Span = 0 }
+
+// The grids of wide tiles are at the top left and the bottom right. A pattern that has them in the
+// other two corners is a mirror image of one of these.
+data Corners {
+  wide_columns: Pair = Pair {},
+  wide_rows: Pair = Pair {},
+  tall_columns: Pair = Pair {},
+  tall_rows: Pair = Pair {},
+}
+
+// The room, and the two ways that a tile can lie in it.
+data Floor { room: Rect, wide: Tile, tall: Tile }
+
+// The work grows with the square of the number of copies.
+pub fn corner_grids(job: Job) -> Division {
+  claim result.room == room_of(job)
+  claim if job.may_turn {
+    job.no_corner_pattern_beats(tiles_of(job).count_in(result.regions))
+  }
+
+  floor = floor_of(job)
+  corners = floor.best_corners()
+  proof patterns_are_corners(job, corners.count())
+  proof regions_fit(floor, corners)
+  proof regions_hold_the_grids(job, corners)
+  Division.of(floor.room, floor.regions(corners))
+}
+
+fn floor_of(job: Job) -> Floor {
+  (first, second) = (tiles_of(job).first, tiles_of(job).second)
+  (wide, tall) = if first.width >= second.width { (first, second) } else { (second, first) }
+  Floor { room: room_of(job), wide, tall }
+}
+
+// A half turn swaps the two wide grids, so the upper one may as well have the more columns.
+fn Floor.best_corners(self) -> Corners {
+  claim @holds(result)
+  claim every other: Corners {
+    if @holds(other) and other.wide_columns.lower <= other.wide_columns.upper {
+      other.count() <= result.count()
+    }
+  }
+
+  var best = Corners {}
+  for upper in 0..@room.width / @wide.width + 1 {
+    invariant @holds(best)
+    invariant every other: Corners {
+      if @holds(other) and other.wide_columns.lower <= other.wide_columns.upper < upper {
+        other.count() <= best.count()
+      }
+    }
+
+    for lower in 0..upper + 1 {
+      invariant @holds(best)
+      invariant every other: Corners {
+        if @holds(other)
+            and other.wide_columns.lower <= other.wide_columns.upper
+            and other.wide_columns.is_before(upper, lower) {
+          other.count() <= best.count()
+        }
+      }
+
+      corners = @best_with(Pair { upper, lower })
+      if corners.count() > best.count() { best = corners }
+    }
+  }
+
+  best
+}
+
+fn Floor.best_with(self, wide_columns: Pair) -> Corners {
+  proved require wide_columns.fits(@wide.width, @room.width)
+  claim @holds(result)
+  claim every other: Corners {
+    if @holds(other) and other.wide_columns == wide_columns { other.count() <= result.count() }
+  }
+
+  most_rows = @room.height / @tall.height
+  var best = Corners {}
+  for upper in 0..most_rows + 1 {
+    invariant @holds(best)
+    invariant every other: Corners {
+      if @holds(other) and other.wide_columns == wide_columns and other.tall_rows.upper < upper {
+        other.count() <= best.count()
+      }
+    }
+
+    for lower in 0..most_rows + 1 {
+      invariant @holds(best)
+      invariant every other: Corners {
+        if @holds(other)
+            and other.wide_columns == wide_columns
+            and other.tall_rows.is_before(upper, lower) {
+          other.count() <= best.count()
+        }
+      }
+
+      corners = @thickest(wide_columns, Pair { upper, lower })
+      if corners.count() > best.count() { best = corners }
+    }
+  }
+
+  best
+}
+
+// Each grid grows until it meets its neighbor, or the opposite grid if the two reach past each
+// other.
+inline fn Floor.thickest(self, wide_columns: Pair, tall_rows: Pair) -> Corners {
+  proved require wide_columns.fits(@wide.width, @room.width)
+  proved require tall_rows.fits(@tall.height, @room.height)
+  claim @holds(result)
+  claim every other: Corners {
+    if @holds(other) and other.wide_columns == wide_columns and other.tall_rows == tall_rows {
+      other.count() <= result.count()
+    }
+  }
+
+  (width, height) = (@room.width, @room.height)
+  across = Pair {
+    upper: width - wide_columns.upper * @wide.width,
+    lower: width - wide_columns.lower * @wide.width,
+  }
+
+  down = Pair {
+    upper: height - tall_rows.lower * @tall.height,
+    lower: height - tall_rows.upper * @tall.height,
+  }
+
+  wide_ones_meet = wide_columns.total() * @wide.width > width
+  tall_ones_meet = tall_rows.total() * @tall.height > height
+  Corners {
+    wide_columns,
+    wide_rows: most_lines(wide_columns, @wide.height, down, height, wide_ones_meet),
+    tall_columns: most_lines(tall_rows, @tall.width, across, width, tall_ones_meet),
+    tall_rows,
+  }
+}
+
+// The best number of lines for two opposite grids, given the space that each has. If they meet then
+// they also share the whole side, and the one with the longer lines takes all that it can.
+inline fn most_lines(
+  lengths: Pair,
+  pitch: Pitch,
+  space: Pair,
+  side: Span,
+  they_meet: Bool,
+) -> Pair {
+  proved require space.upper <= side and space.lower <= side
+  claim result.fits_lines(pitch, space, side, they_meet)
+  claim every other: Pair {
+    if other.fits_lines(pitch, space, side, they_meet) {
+      other.times(lengths) <= result.times(lengths)
+    }
+  }
+
+  (upper, lower) = (space.upper / pitch, space.lower / pitch)
+  if not they_meet {
+    Pair { upper, lower }
+  } else if lengths.upper >= lengths.lower {
+    Pair { upper, lower: min(lower, side / pitch - upper) }
+  } else {
+    Pair { upper: min(upper, side / pitch - lower), lower }
+  }
+}
+
+fn Pair.total(self) -> Int { @upper + @lower }
+
+fn Pair.times(self, other: Pair) -> Int { @upper * other.upper + @lower * other.lower }
+
+fn Corners.count(self) -> i128 {
+  i128(@wide_rows.times(@wide_columns)) + @tall_columns.times(@tall_rows)
+}
+
+// The space that each grid takes up, clockwise from the top left.
+fn Floor.regions(self, corners: Corners) -> List<Rect> {
+  proved require @holds(corners)
+
+  Corners { wide_columns, wide_rows, tall_columns, tall_rows } = corners
+  [
+    @in_corner(wide_columns.upper * @wide.width, wide_rows.upper * @wide.height, false, false),
+    @in_corner(tall_columns.upper * @tall.width, tall_rows.upper * @tall.height, true, false),
+    @in_corner(wide_columns.lower * @wide.width, wide_rows.lower * @wide.height, true, true),
+    @in_corner(tall_columns.lower * @tall.width, tall_rows.lower * @tall.height, false, true),
+  ]
+}
+
+fn Floor.in_corner(self, width: Span, height: Span, at_right: Bool, at_bottom: Bool) -> Rect {
+  require width <= @room.width, height <= @room.height
+
+  x = if at_right { @room.x + @room.width - width } else { @room.x }
+  y = if at_bottom { @room.y + @room.height - height } else { @room.y }
+  Rect { x, y, width, height }
+}
+
+// The best corner pattern is one of the arrangements that a bound covers.
+pub proof fn bound_covers_corners(job: Job, bound: Int) {
+  require job.nothing_beats(bound)
+  claim if job.may_turn { job.no_corner_pattern_beats(bound) }
+
+  spec best = fill(job, corner_grids(job))
+  blocks_keep_the_rules(best)
+  spec arrangement = Arrangement { copies: best.placements() }
+  prove arrangement.copies.size <= bound
+}
