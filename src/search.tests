@@ -108,3 +108,15 @@ test "no split beats the chosen one, even at the very middle" (seed: u64, detail
     }
   }
 }
+
+test "no sweep follows one that gives the room enough copies" (seed: u64, detail: Detail) {
+  var rng = random.new(seed), for_table = Budget(Int.max_value())
+  var table = drawn_table(edit rng, 80, detail, edit for_table)
+  var swept = copy table, one_sweep = Budget(Int.max_value())
+  swept.sweep(0, 0, edit one_sweep)
+  enough = swept.counts[swept.xs.positions.size - 1][swept.ys.positions.size - 1]
+
+  var budget = Budget(Int.max_value())
+  table.improve(enough, edit budget)
+  expect budget.spent == one_sweep.spent
+}

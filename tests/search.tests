@@ -85,6 +85,13 @@ test "a hundred copies take a small part of the default budget" {
   expect answer.pattern.count() == 133 and answer.is_optimal()
 }
 
+// The best corner pattern has only 520, so it's the search that meets the bound.
+test "the search stops once its count meets the bound" {
+  answer = fit(bare(7000, 10_000, 614, 218))
+  expect answer.pattern.count() == 521 and answer.is_optimal()
+  expect answer.steps < 20_000_000
+}
+
 test "a sheet with too many positions still gains from a rough search" {
   job = bare(12_000, 10_000, 331, 257)
   answer = fit(job, budget: 5_000_000)
