@@ -45,7 +45,8 @@ Lengths are whole numbers up to 1,000,000,000, all in one unit. For fractions, p
 | `answer.steps`, `answer.ran_out` | How much budget was used, and whether more might find more copies |
 | `pattern.count()` | The number of copies |
 | `pattern.copies()` | Each copy's `x`, `y`, `width`, `height` and `is_turned`. x and y are from the sheet's top left corner to the copy's |
-| `pattern.blocks` | The same copies as plain grids, for when there are too many to list. `block.copy_at(job, column, row)` gives one copy, counting from 0 up to the block's `columns` and `rows` |
+| `pattern.blocks` | The same copies as plain grids, each with its `columns` and `rows`, for when there are too many to list |
+| `pattern.copy_at(block, column, row)` | One copy. `block` is an index into `pattern.blocks`, and all three count from 0. One that's out of range panics |
 | `pattern.mirrored(:left_right)` | One mirror image. The others are `:top_bottom` and `:both` |
 
 A pattern that isn't called optimal may still be the best there is. But a few sheets do have a better arrangement than any that's made of splits and pinwheels. For 7 by 3 in 43 by 26 it finds 52 copies, and its bound of 53 can be reached.
@@ -61,8 +62,8 @@ The upper bound, and the best split into two plain grids, are worked out even wi
 
 ## What's proved
 These hold for every job and budget:
-- `fit` always ends, and neither it nor any method of its answer panics. That leaves out running out of memory, as `copies()` can on a huge pattern, and a caller's own mistakes: a length or a budget that's out of range, or a column or a row that isn't in the block.
-- Each copy has the item's size, is inside the margins, is turned only if that's allowed, and keeps the gaps from every other. That's so for the copies that `blocks` and `copy_at` give with the pattern's job, however many there are. `copies()` lists exactly those, and there are as many as `count()` says.
+- `fit` always ends, and neither it nor any method of its answer panics. That leaves out running out of memory, as `copies()` can on a huge pattern, and a caller's own mistakes: a length or a budget that's out of range, or a block, a column or a row that isn't in the pattern.
+- Each copy has the item's size, is inside the margins, is turned only if that's allowed, and keeps the gaps from every other. That's so for the copies that `copy_at` gives, however many there are. `copies()` lists exactly those, and there are as many as `count()` says.
 - The count is at least that of a plain grid in each allowed orientation, and of any two such grids side by side or one below the other.
 - If a plain grid holds as many copies, the pattern is a plain grid. It's the upright one if that holds as many.
 - No arrangement has more copies than `upper_bound`. That covers every arrangement at whole-number positions with sides parallel to the sheet's, and not only those that the search tries.

@@ -11,8 +11,8 @@ pub data Block { x: Span, y: Span, columns: Span, rows: Span, is_turned: Bool }
 
 pub fn Block.count(self) -> Int { @columns * @rows }
 
-// Returns one of the block's copies, for the job that the block was made for.
-pub fn Block.copy_at(self, job: Job, column: Int, row: Int) -> Placement {
+// This is private because any job but the block's own would give wrong positions.
+fn Block.copy_at(self, job: Job, column: Int, row: Int) -> Placement {
   require 0 <= column < @columns, 0 <= row < @rows
 
   tile = tile_of(job, @is_turned)
@@ -99,6 +99,15 @@ pub fn Pattern.count(self) -> Int {
   count
 }
 
+// Returns one copy. The block is an index into blocks, and all three numbers count from 0.
+pub fn Pattern.copy_at(self, block: Int, column: Int, row: Int) -> Placement {
+  require 0 <= block < @blocks.size
+  require 0 <= column < @blocks[block].columns, 0 <= row < @blocks[block].rows
+  claim result == @blocks[block].copy_at(@job, column, row)  // As in placements and copies.
+
+  @blocks[block].copy_at(@job, column, row)
+}
+
 // Lists every copy, block by block and then row by row.
 pub fn Pattern.copies(self) -> List<Placement> {
   claim result == @placements()
@@ -181,13 +190,13 @@ pub proof fn copy_at_keeps_the_rules(pattern: Pattern, at: Size, column: Size, r
   require column < pattern.blocks[at].columns, row < pattern.blocks[at].rows
 
   spec job = pattern.job
-  spec one = pattern.blocks[at].copy_at(job, column, row)
+  spec one = pattern.copy_at(at, column, row)
   claim job.accepts(one)
   claim every other_at, other in pattern.blocks {
     every other_column in 0..other.columns {
       every other_row in 0..other.rows {
         (other_at == at and other_column == column and other_row == row)
-          or job.gaps.separate(one, other.copy_at(job, other_column, other_row))
+          or job.gaps.separate(one, pattern.copy_at(other_at, other_column, other_row))
       }
     }
   }

@@ -23,13 +23,13 @@ END
 
 # The error has to be about privacy, so that a slip in the line doesn't count.
 expect_refused() {
-  if report=$(check "$1") || ! echo "$report" | grep -q 'error: private'; then
+  if report=$(check "$1") || ! echo "$report" | grep -Eq 'error: (private|not-public)'; then
     printf 'Not refused as private: %s\n%s\n' "$1" "$report"
     exit 1
   fi
 }
 
-check 'Console.print("{pattern.copies()[0].x}")' || exit 1
+check 'Console.print("{pattern.copy_at(0, 0, 0).x}")' || exit 1
 expect_refused 'pattern.job = sheetfit.Job { ..job, may_turn: false }'
 expect_refused 'pattern = sheetfit.Pattern { job, blocks: pattern.blocks }'
 expect_refused 'Console.print("{pattern.blocks[0].copy_at(job, 0, 0).x}")'

@@ -1,4 +1,6 @@
 import sheetfit { Gaps, Job, Margins, Placement, fit }
+import sim
+import tasks
 import ./helpers { bare, best_grid, expect_valid, grid, small_job }
 import ./model { best_by_one_split }
 
@@ -87,10 +89,10 @@ test "the blocks give the same copies as the list does" (seed: u64) {
   job = small_job(seed)
   pattern = fit(job).pattern
   var copies = List<Placement>()
-  for block in pattern.blocks {
+  for at, block in pattern.blocks {
     expect block.count() > 0
     for row in 0..block.rows {
-      for column in 0..block.columns { copies.push(block.copy_at(job, column, row)) }
+      for column in 0..block.columns { copies.push(pattern.copy_at(at, column, row)) }
     }
   }
 
@@ -99,7 +101,31 @@ test "the blocks give the same copies as the list does" (seed: u64) {
 
 test "a block gives a copy from a pattern that's too large to list" {
   job = Job { ..bare(1_000_000_000, 1_000_000_000, 1, 1), gaps: Gaps { horizontal: 2 } }
-  block = fit(job).pattern.blocks[0]
-  expect block.copy_at(job, 333_333_333, 999_999_999)
+  expect fit(job).pattern.copy_at(0, 333_333_333, 999_999_999)
     == Placement { x: 999_999_999, y: 999_999_999, width: 1, height: 1, is_turned: false }
+}
+
+const six_copies = Job {
+  ..bare(100, 50, 30, 20),
+  gaps: Gaps { horizontal: 2, vertical: 3 },
+  may_turn: false,
+}
+
+test "a pattern and its mirror image each give their own copy" {
+  pattern = fit(six_copies).pattern
+  expect pattern.blocks.map(block => (block.columns, block.rows)) == [(3, 2)]
+
+  last = Placement { x: 64, y: 23, width: 30, height: 20, is_turned: false }
+  expect pattern.copy_at(0, 2, 1) == last
+  expect pattern.mirrored(:left_right).copy_at(0, 2, 1) == Placement { ..last, x: 70 }
+}
+
+test "a block, a column or a row that's out of range panics" {
+  (block, column, row) = each((1, 0, 0), (0, 3, 0), (0, 0, 2), (-1, 0, 0), (0, -1, 0), (0, 0, -1))
+  pattern = fit(six_copies).pattern
+  sim.allow_panics(1)
+  expect tasks.isolated(() => pattern.copy_at(block, column, row)) fails tasks.StopReport {
+    reason: :panic,
+    ..,
+  }
 }
