@@ -56,7 +56,9 @@ The bound, and so "optimal", is for copies whose sides are parallel to the sheet
 ## The budget
 `fit(job, budget: 1_000_000)` limits the search to that many steps, and the same call always gives the same answer. A step takes a nanosecond or two, and pays for about one byte of memory. So the default of 200,000,000 takes about half a second if it's all used, or nearer a second on the worst jobs, and up to 200 MB. A larger budget never gives fewer copies, but nothing else limits memory, so a huge budget on a large sheet can use it all.
 
-Jobs of up to a hundred copies mostly take a millisecond or less, and nearly all are proven optimal. With thousands of copies the default often runs out, typically within 0.1% of the bound. Long, thin items can fall much further short. For 1400 by 10 in 2440 by 2440, the default finds 358 copies and twice that budget finds all 416. So look at `shortfall()` when `ran_out` is true.
+Jobs of up to a hundred copies mostly take a millisecond or less, and nearly all are proven optimal. With thousands of copies the default often runs out, typically within 0.1% of the bound. On long, thin items the search can fall much further short, so `fit` also tries corner patterns.
+
+A *corner pattern* is four plain grids, one in each corner inside the margins, upright and turned by turns as you go round. Any of them may be empty. **With the default budget or more, a job that allows turning, and whose upper bound is at most 5,000, gets at least as many copies as its best corner pattern.** For 1296 by 8 in 2440 by 2440, that's all 572, where the search alone finds 448. This work isn't charged to the budget. It's done after the search, if that fell short of the bound, and takes microseconds for long strips, and up to about 0.1 s for 5,000 nearly square items. With a smaller budget or a larger bound it's left out, so look at `shortfall()` when `ran_out` is true.
 
 The upper bound, and the best split into two plain grids, are worked out even with a budget of 0. They take microseconds, or about 10 ms at the largest sizes. Nor is the budget charged for turning what the search found into a pattern, so that's kept even if the budget runs out.
 
@@ -65,16 +67,19 @@ These hold for every job and budget:
 - `fit` always ends, and neither it nor any method of its answer panics. That leaves out running out of memory, as `copies()` can on a huge pattern, and a caller's own mistakes: a length or a budget that's out of range, or a block, a column or a row that isn't in the pattern.
 - Each copy has the item's size, is inside the margins, is turned only if that's allowed, and keeps the gaps from every other. That's so for the copies that `copy_at` gives, however many there are. `copies()` lists exactly those, and there are as many as `count()` says.
 - The count is at least that of a plain grid in each allowed orientation, and of any two such grids side by side or one below the other.
+- No corner pattern has more copies, if the job allows turning, the budget is at least the default and the bound is at most 5,000.
 - If a plain grid holds as many copies, the pattern is a plain grid. It's the upright one if that holds as many.
 - No arrangement has more copies than `upper_bound`. That covers every arrangement at whole-number positions with sides parallel to the sheet's, and not only those that the search tries.
 - `is_optimal()` is true exactly when the count equals the bound, and `shortfall()` is their difference, which is never negative.
 - Each mirror image has the reflection of every copy and no others, and keeps the same margins and gaps. `mirror_images()` has them in the order above.
-- `steps` is never more than the budget, and all of a call's searching draws on that one budget.
+- `steps` is never more than the budget, and all of a call's searching draws on that one budget. The bound, the two grids and the corner patterns aren't part of the search.
 - The search only replaces a piece's cut with one whose parts hold at least as many copies, by their counts at that time.
 - The search pays a step in advance for each piece that it visits, and for each split, pinwheel and edge of a pinwheel that it tries. The proof counts those where the loops call `count_try`, so a new loop has to call it too. What's charged for building the tables, and for each piece's bound, is only tested.
 
 These are only tested:
-- A search that doesn't run out finds as many copies as trying every split and pinwheel does, and matches well-known pallet results. The proofs would allow one that never beat two grids.
+- A search that doesn't run out finds as many copies as trying every split and pinwheel does, and matches well-known pallet results. The proofs would allow one that found nothing.
+- The search stops after the sweep in which its count meets the bound, and a budget above the default is really used.
+- A program that imports the package can't pair a block with a job, as that doesn't compile.
 - A larger budget never gives fewer copies, and the search's counts match what's laid out.
 - `steps` is all that the search was charged, and `ran_out` says whether the budget cut it short.
 - A piece's bound is charged for the tile that fits in it.
@@ -86,4 +91,4 @@ These are only tested:
 The proofs that nothing panics or loops forever rest on the package's claims, so many of its indexes and sums are still checked at run time. For the same reason, `stet add` reports a loop that the claims "may rule out", and a program's own `must not panic` or `must terminate` doesn't accept calls to the package. `must only panic explicitly` does.
 
 ## How it works
-A copy and its gaps make a tile (src/tiles.stet). The search cuts only at positions that sums of the tiles' sides can reach (src/axis.stet), and fills a table with the best split or five-block pinwheel for each size of piece (src/search.stet). The bound rescales the item to remove slack (src/bound.stet), and then counts marked diagonals (src/stripes.stet). The rules that the proofs refer to are in src/job.stet, and the longer proofs are in src/proofs/.
+A copy and its gaps make a tile (src/tiles.stet). The search cuts only at positions that sums of the tiles' sides can reach (src/axis.stet), and fills a table with the best split or five-block pinwheel for each size of piece (src/search.stet). The best corner pattern comes from trying each length for its four grids, and working out their thickness (src/corners.stet). The bound rescales the item to remove slack (src/bound.stet), and then counts marked diagonals (src/stripes.stet). The rules that the proofs refer to are in src/job.stet, and the longer proofs are in src/proofs/.
