@@ -180,6 +180,28 @@ pub spec fn Job.no_corner_pattern_beats(self, count: Int) -> Bool {
   }
 }
 
+// Rule 10 would say less if has_room_for were too strict. These bundles are exactly a gap apart.
+pub proof fn four_bundles_are_a_corner_pattern(is_top_left_turned: Bool) {
+  spec job = Job {
+    sheet: Dimensions { width: 2437, height: 2440 },
+    item: Dimensions { width: 1300, height: 6 },
+    margins: Margins { left: 10, right: 20, top: 15, bottom: 5 },
+    gaps: Gaps { horizontal: 3, vertical: 2 },
+  }
+
+  spec upright = Grid { columns: 1, rows: 140 }
+  spec turned = Grid { columns: 123, rows: 1 }
+  spec first = if is_top_left_turned { turned } else { upright }
+  spec second = if is_top_left_turned { upright } else { turned }
+  claim has_room_for(job, CornerPattern {
+    top_left: first,
+    top_right: second,
+    bottom_right: first,
+    bottom_left: second,
+    is_top_left_turned,
+  })
+}
+
 // Rule 6, for one copy: its image is as far from one margin as it is from the opposite one.
 pub spec fn Job.reflects(self, mirror: Mirror, one: Placement, image: Placement) -> Bool {
   to_right = @sheet.width - @margins.right - (one.x + one.width)
