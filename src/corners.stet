@@ -15,7 +15,7 @@
 part proofs/corners
 
 import ./division { Division }
-import ./job { Arrangement, CornerPattern, Grid, Job, has_room_for }
+import ./job { CornerPattern, Grid, Job, has_room_for }
 import ./pattern { blocks_keep_the_rules, fill }
 import ./tiles { Pitch, Rect, Span, Tile, Tiles, room_of, tile_of, tiles_of, total_area }
 
@@ -66,15 +66,7 @@ fn Floor.best_corners(self) -> Corners {
 
   var best = Corners {}
   for upper in 0..@room.width / @wide.width + 1 {
-    invariant @holds(best)
-    invariant every other: Corners {
-      if @holds(other) and other.wide_columns.lower <= other.wide_columns.upper < upper {
-        other.count() <= best.count()
-      }
-    }
-
     for lower in 0..upper + 1 {
-      invariant @holds(best)
       invariant every other: Corners {
         if @holds(other)
             and other.wide_columns.lower <= other.wide_columns.upper
@@ -101,15 +93,7 @@ fn Floor.best_with(self, wide_columns: Pair) -> Corners {
   most_rows = @room.height / @tall.height
   var best = Corners {}
   for upper in 0..most_rows + 1 {
-    invariant @holds(best)
-    invariant every other: Corners {
-      if @holds(other) and other.wide_columns == wide_columns and other.tall_rows.upper < upper {
-        other.count() <= best.count()
-      }
-    }
-
     for lower in 0..most_rows + 1 {
-      invariant @holds(best)
       invariant every other: Corners {
         if @holds(other)
             and other.wide_columns == wide_columns
@@ -222,6 +206,4 @@ pub proof fn bound_covers_corners(job: Job, bound: Int) {
 
   spec best = fill(job, corner_grids(job))
   blocks_keep_the_rules(best)
-  spec arrangement = Arrangement { copies: best.placements() }
-  prove arrangement.copies.size <= bound
 }

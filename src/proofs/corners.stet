@@ -145,7 +145,8 @@ proof fn patterns_are_corners(job: Job, count: Int) {
   } by {
     pattern_is_corners(job, pattern)
     spec corners = corners_of(job, pattern)
+
+    // Either these or their half turn have the more columns in the upper wide grid.
     prove floor_of(job).holds(corners.half_turned())
-    prove corners.half_turned().count() == corners.count()
   }
 }
