@@ -13,8 +13,13 @@ None.
 7. The search never does more work than my budget.
 8. Any job and budget in range get an answer, with no panic and no endless loop, if there's memory for it.
 9. A larger budget never gives me fewer copies.
-10. With the default budget or more and a bound of up to 5,000, no corner pattern that my job allows beats the answer.
+10. For a free job with the default budget or more and a bound of up to 5,000, no corner pattern that my job allows beats the answer.
 11. Every copy that I can get from a pattern keeps that pattern's margins and gaps. I can't pair its blocks with another job.
+12. If I make a pattern's cuts in order, each runs right across one piece, none passes through a copy, and I'm left with every copy at exactly its size.
+13. A pattern has a list of cuts exactly if lanes divide it, piece by piece, down to single copies. A lane is at least as wide as my gap.
+14. A guillotine or two-stage job always has a list of cuts, for its pattern and each mirror image, however small my budget.
+15. Unless the search ran out, no pattern that can be guillotined beats a guillotine job's. That takes more than two stages only if no two-stage pattern has as many copies.
+16. A two-stage job's cuts take two stages at most, and no such pattern has more copies. That's so with any budget and at any size, and it never runs out.
 
 ## Other rules
 - There are two gaps, between columns and between rows. They belong to the sheet, so they don't turn with a copy. Two copies are far enough apart if they keep either one.
@@ -30,3 +35,7 @@ None.
 - There are always three mirror images, even if some of them look alike.
 - The search may stop with budget left over, if that can't pay for its next table. `ran_out` is then true, unless the answer is optimal.
 - A corner pattern is returned only if it has more copies than the search found. It takes no steps, so a budget of just that answer's `steps` can give fewer copies.
+- Trimming counts as a stage. So in two stages, every copy in a strip is as wide as the strip.
+- A two-stage job takes no steps.
+- A guillotine job with more than two stages has the most copies that were found, and not the fewest stages or cuts for that count.
+- A mirror image's cuts are worked out afresh, so with uneven margins they may start the other way, or differ in number.
