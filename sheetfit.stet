@@ -26,6 +26,8 @@ pub type Block = pattern.Block
 pub type Span = tiles.Span  // The range of a block's fields.
 pub type Pattern = pattern.Pattern
 pub type Mirror = job.Mirror
+pub type Cut = job.Cut
+pub type Direction = job.Direction
 
 // A step of the search takes a nanosecond or two, or pays for about one byte of memory.
 pub type Steps = Int where it >= 0

@@ -35,6 +35,12 @@ pub data Placement { x: Int, y: Int, width: Int, height: Int, is_turned: Bool }
 // `both` is the same as a half turn.
 pub type Mirror = left_right | top_bottom | both
 
+pub type Direction = vertical | horizontal
+
+// A vertical cut is at x = position, and runs from y = start to y = end. A horizontal one is at
+// y = position, and runs from x = start to x = end. All are from the sheet's top left corner.
+pub data Cut { stage: Int, direction: Direction, position: Int, start: Int, end: Int }
+
 // The rest of this file defines the words that the claims use. None of the code calls it.
 
 // Rule 1, for one copy.

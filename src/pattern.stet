@@ -2,8 +2,9 @@
 
 part proofs/pattern
 
+import ./cuts { cuts_for }
 import ./division { Division }
-import ./job { Job, Mirror, Placement }
+import ./job { Cut, Job, Mirror, Placement }
 import ./tiles { Rect, Span, room_of, tile_of, tiles_of }
 
 // A plain grid of copies that are exactly the job's gaps apart. Its top left copy is at (x, y).
@@ -131,6 +132,10 @@ fn Block.copies(self, job: Job) -> List<Placement> {
 
   copies
 }
+
+// Lists a guillotine's cuts by stage, then position, then start. Returns none if the pattern can't
+// be guillotined.
+pub fn Pattern.cuts(self) -> List<Cut>? { cuts_for(@job, @copies()) }
 
 // Mirrors the pattern inside the margins, which stay where they are.
 pub fn Pattern.mirrored(self, mirror: Mirror) -> Pattern {

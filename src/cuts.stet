@@ -1,0 +1,130 @@
+// Works out a guillotine's cuts, a stage at a time.
+//
+// This goes by the copies, and not by how the search arranged them, since a lane may run through
+// several blocks, and even through a pinwheel.
+
+import ./job { Cut, Direction, Gaps, Job, Length, Placement }
+
+data Extent { low: Length, high: Length }
+
+data Outline { xs: Extent, ys: Extent }
+
+// A part of the sheet that holds copies.
+data Piece { outline: Outline, cut_from: Outline, copies: List<Placement> }
+
+// Returns none if the copies can't be guillotined.
+pub fn cuts_for(job: Job, copies: [Placement]) -> List<Cut>? {
+  vertical = try cuts_starting(:vertical, job, copies)
+  horizontal = try cuts_starting(:horizontal, job, copies)
+  if effort_of(horizontal) < effort_of(vertical) { horizontal } else { vertical }
+}
+
+// The number of stages, and then of cuts.
+fn effort_of(cuts: [Cut]) -> (Int, Int) { (cuts.last()?.stage else 0, cuts.size) }
+
+fn cuts_starting(first: Direction, job: Job, copies: [Placement]) -> List<Cut>? {
+  sheet = Outline {
+    xs: Extent { low: 0, high: job.sheet.width },
+    ys: Extent { low: 0, high: job.sheet.height },
+  }
+
+  var pieces: List<Piece> = [Piece { outline: sheet, cut_from: sheet, copies }]
+  var cuts = List<Cut>(), stage = 1, direction = first
+  while not pieces.is_empty() {
+    strips = strips_of(pieces, direction, job.gaps)
+
+    // The stage before left no lane that runs the other way, so such a piece is stuck for good.
+    if stage > 1 and strips.any(strip => strip.outline == strip.cut_from) { return none }
+
+    cuts.append(cuts_around(strips, stage, direction))
+    pieces = strips.into_filtered(strip => not strip.is_finished())
+    (stage, direction) = (stage + 1, other_way(direction))
+  }
+
+  cuts
+}
+
+fn strips_of(pieces: [Piece], direction: Direction, gaps: Gaps) -> List<Piece> {
+  var strips = List<Piece>()
+  for piece in pieces { strips.append(piece.strips(direction, gaps)) }
+
+  strips
+}
+
+// What's left of a piece without its lanes that run this way, or the waste at either side.
+fn Piece.strips(self, direction: Direction, gaps: Gaps) -> List<Piece> {
+  var copies = copy @copies, strips = List<Piece>(), done = 0
+  copies.sort_by_int(one => low_edge(one, direction))
+  while done < copies.size {
+    strip = first_strip(@outline, copies[done..], direction, gaps)
+    done += strip.copies.size
+    strips.push(strip)
+  }
+
+  strips
+}
+
+// The copies are sorted by their low edges, and the strip takes them up to the first lane.
+fn first_strip(whole: Outline, copies: [Placement], direction: Direction, gaps: Gaps) -> Piece {
+  gap = if direction == :vertical { gaps.horizontal } else { gaps.vertical }
+  var high = high_edge(copies[0], direction), count = 1
+  while count < copies.size and low_edge(copies[count], direction) < high + gap {
+    high = max(high, high_edge(copies[count], direction))
+    count += 1
+  }
+
+  outline = whole.narrowed(direction, Extent { low: low_edge(copies[0], direction), high })
+  Piece { outline, cut_from: whole, copies: copies[..count] }
+}
+
+// The cuts that free these strips, by position and then start.
+fn cuts_around(strips: [Piece], stage: Int, direction: Direction) -> List<Cut> {
+  var cuts = List<Cut>()
+  for strip in strips {
+    (sides, whole) = (strip.outline.across(direction), strip.cut_from.across(direction))
+    Extent { low: start, high: end } = strip.outline.along(direction)
+    if whole.low < sides.low {
+      cuts.push(Cut { stage, direction, position: sides.low, start, end })
+    }
+
+    if sides.high < whole.high {
+      cuts.push(Cut { stage, direction, position: sides.high, start, end })
+    }
+  }
+
+  cuts.sort_by(cut => (cut.position, cut.start))
+  cuts.dedup()  // Both sides of a lane that has no width are the same cut.
+  cuts
+}
+
+// Whether the piece is exactly its copy.
+fn Piece.is_finished(self) -> Bool {
+  Outline { xs, ys } = @outline
+  @copies.all(one => {
+    (one.x, one.y, one.width, one.height) == (xs.low, ys.low, xs.high - xs.low, ys.high - ys.low)
+  })
+}
+
+// Where a cut in this direction can be placed, and how far it then runs.
+fn Outline.across(self, direction: Direction) -> Extent {
+  if direction == :vertical { @xs } else { @ys }
+}
+
+fn Outline.along(self, direction: Direction) -> Extent { @across(other_way(direction)) }
+
+fn Outline.narrowed(self, direction: Direction, sides: Extent) -> Outline {
+  if direction == :vertical { Outline { ..self, xs: sides } } else { Outline { ..self, ys: sides } }
+}
+
+// The positions of a copy's two edges that run in this direction.
+fn low_edge(one: Placement, direction: Direction) -> Int {
+  if direction == :vertical { one.x } else { one.y }
+}
+
+fn high_edge(one: Placement, direction: Direction) -> Int {
+  if direction == :vertical { one.x + one.width } else { one.y + one.height }
+}
+
+fn other_way(direction: Direction) -> Direction {
+  if direction == :vertical { :horizontal } else { :vertical }
+}

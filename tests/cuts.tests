@@ -1,0 +1,94 @@
+import sheetfit { Cut, Gaps, Job, Margins, fit }
+import ./helpers { bare }
+
+fn vertical(stage: Int, x: Int, start: Int, end: Int) -> Cut {
+  Cut { stage, direction: :vertical, position: x, start, end }
+}
+
+fn horizontal(stage: Int, y: Int, start: Int, end: Int) -> Cut {
+  Cut { stage, direction: :horizontal, position: y, start, end }
+}
+
+fn cuts_of(job: Job) -> List<Cut> { fit(job).pattern.cuts() else panic("there's no list") }
+
+test "the first stage goes the way that takes fewer cuts, in a mirror image too" {
+  job = Job { ..bare(100, 50, 30, 20), gaps: Gaps { horizontal: 2, vertical: 3 }, may_turn: false }
+  pattern = fit(job).pattern
+  xs = [30, 32, 62, 64, 94]
+  expect pattern.count() == 6
+  expect pattern.cuts()
+    == [20, 23, 43].map(y => horizontal(1, y, 0, 100))
+      + xs.flat_map(x => [vertical(2, x, 0, 20), vertical(2, x, 23, 43)])
+  expect pattern.mirrored(:top_bottom).cuts()
+    == [7, 27, 30].map(y => horizontal(1, y, 0, 100))
+      + xs.flat_map(x => [vertical(2, x, 7, 27), vertical(2, x, 30, 50)])
+}
+
+test "margins are cut off, and a tie starts vertically" {
+  pattern = fit(Job { ..bare(70, 50, 30, 20), margins: Margins.all(5), may_turn: false }).pattern
+  expect pattern.count() == 4
+  expect pattern.cuts()
+    == [5, 35, 65].map(x => vertical(1, x, 0, 50))
+      + [5, 25, 45].flat_map(y => [horizontal(2, y, 5, 35), horizontal(2, y, 35, 65)])
+}
+
+test "a stage's cuts are sorted by position, whichever piece they're in" {
+  pattern = fit(bare(5, 5, 3, 2), budget: 0).pattern
+  expect pattern.copies().map(one => (one.x, one.y, one.is_turned))
+    == [(0, 0, false), (0, 2, false), (3, 0, true)]
+  expect pattern.cuts() == [
+    vertical(1, 3, 0, 5),
+    horizontal(2, 2, 0, 3),
+    horizontal(2, 3, 3, 5),
+    horizontal(2, 4, 0, 3),
+  ]
+}
+
+test "a pinwheel has no list of cuts" {
+  (job, count) = each(
+    (bare(5, 5, 3, 2), 4),
+    (Job { ..bare(210, 297, 44, 27), margins: Margins.all(5), gaps: Gaps.both(2) }, 41),
+    (bare(2440, 2440, 1296, 8), 572),
+  )
+
+  pattern = fit(job).pattern
+  expect pattern.count() == count and pattern.cuts() is none
+}
+
+test "an empty strip that's narrower than the gap isn't a lane" {
+  pattern = fit(Job {
+    ..bare(320, 450, 107, 51),
+    margins: Margins { ..Margins.all(5), top: 10 },
+    gaps: Gaps { horizontal: 4, vertical: 3 },
+  }).pattern
+
+  expect pattern.copies().all(one => one.y + one.height <= 117 or one.y >= 118)
+  expect pattern.count() == 20 and pattern.cuts() is none
+}
+
+test "a free pattern may be cut in three stages" {
+  job = bare(7000, 10_000, 614, 218)
+  cuts = cuts_of(job)
+  expect fit(job).pattern.count() == 521 and cuts.size == 537
+  expect cuts[..3] == [218, 3288, 6994].map(x => vertical(1, x, 0, 10_000))
+  expect [1, 2, 3].map(stage => cuts.count(cut => cut.stage == stage)) == [3, 84, 450]
+}
+
+test "a hundred thousand copies get their cuts" {
+  job = Job { ..bare(12_000, 10_000, 40, 30), may_turn: false }
+  cuts = cuts_of(job)
+  expect fit(job).pattern.count() == 99_900 and cuts.size == 99_900
+  expect cuts[0] == horizontal(1, 30, 0, 12_000) and cuts.count(cut => cut.stage == 1) == 333
+  expect cuts.last() == vertical(2, 11_960, 9960, 9990)
+}
+
+test "a copy that fills the sheet needs no cuts, and nor does an empty pattern" {
+  (job, count) =
+    each((bare(30, 20, 30, 20), 1), (Job { ..bare(30, 20, 31, 20), margins: Margins.all(1) }, 0))
+  expect fit(job).pattern.count() == count and cuts_of(job).is_empty()
+}
+
+test "a sheet that only needs cutting one way takes one stage" {
+  expect cuts_of(bare(30, 50, 30, 20)) == [horizontal(1, 20, 0, 30), horizontal(1, 40, 0, 30)]
+  expect cuts_of(bare(50, 30, 20, 30)) == [vertical(1, 20, 0, 30), vertical(1, 40, 0, 30)]
+}
