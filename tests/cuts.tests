@@ -1,5 +1,6 @@
 import sheetfit { Cut, Gaps, Job, Margins, fit }
-import ./helpers { bare }
+import ./helpers { bare, mixed_job, small_job }
+import ./knife { expect_cuts_free_the_copies, slow_cuts }
 
 fn vertical(stage: Int, x: Int, start: Int, end: Int) -> Cut {
   Cut { stage, direction: :vertical, position: x, start, end }
@@ -91,4 +92,12 @@ test "a copy that fills the sheet needs no cuts, and nor does an empty pattern" 
 test "a sheet that only needs cutting one way takes one stage" {
   expect cuts_of(bare(30, 50, 30, 20)) == [horizontal(1, 20, 0, 30), horizontal(1, 40, 0, 30)]
   expect cuts_of(bare(50, 30, 20, 30)) == [vertical(1, 20, 0, 30), vertical(1, 40, 0, 30)]
+}
+
+test "a pattern and its mirror images give the cuts that the rules describe" (seed: u64) {
+  answer = fit(each(small_job(seed), mixed_job(seed)))
+  for pattern in [answer.pattern] + answer.mirror_images() {
+    expect pattern.cuts() == slow_cuts(pattern)
+    if pattern.cuts() is not none { expect_cuts_free_the_copies(pattern) }
+  }
 }

@@ -32,6 +32,16 @@ pub fn small_job(seed: u64) -> Job {
   job
 }
 
+// A job of a few dozen copies, which often gains from a pinwheel or from splits within splits.
+pub fn mixed_job(seed: u64) -> Job {
+  var rng = random.new(seed)
+  Job {
+    ..bare(30 + rng.below(30), 30 + rng.below(30), 7 + rng.below(7), 3 + rng.below(4)),
+    margins: Margins { left: rng.below(3), bottom: rng.below(3) },
+    gaps: Gaps { horizontal: rng.below(3), vertical: rng.below(3) },
+  }
+}
+
 pub fn expect_valid(job: Job, pattern: Pattern) {
   copies = pattern.copies()
   expect copies.size == pattern.count()
