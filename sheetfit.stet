@@ -17,6 +17,7 @@ pub type Side = job.Side
 pub type Dimensions = job.Dimensions
 pub type Margins = job.Margins
 pub type Gaps = job.Gaps
+pub type Cutting = job.Cutting
 pub type Job = job.Job
 
 // What it gets back.
@@ -39,12 +40,16 @@ pub fn fit(job: Job, budget: Steps = default_budget) -> Answer uses nothing {
   claim result.pattern.job == job
   claim job.no_grid_beats(result.pattern.size())
   claim job.no_split_beats(result.pattern.size())
-  claim if budget >= default_budget and job.may_turn and result.upper_bound <= 5000 {
+  claim if job.cutting == :free
+      and job.may_turn
+      and budget >= default_budget
+      and result.upper_bound <= 5000 {
     job.no_corner_pattern_beats(result.pattern.size())
   }
 
   claim job.nothing_beats(result.upper_bound)
   claim 0 <= result.steps <= budget
+  claim if job.cutting == :two_stages { result.steps == 0 and not result.ran_out }
 
   answer.solve(job, budget)
 }

@@ -58,7 +58,8 @@ pub fn solve(job: Job, limit: Int) -> Answer {
   require limit >= 0
   claim result.pattern.job == job
   claim 0 <= result.steps <= limit
-  claim if job.may_turn and wants_corners(limit, result.upper_bound) {
+  claim if job.cutting == :two_stages { result.steps == 0 and not result.ran_out }
+  claim if job.may_turn and wants_corners(job, limit, result.upper_bound) {
     job.no_corner_pattern_beats(result.pattern.size())
   }
 
@@ -68,15 +69,19 @@ pub fn solve(job: Job, limit: Int) -> Answer {
   var best = plain_grid(job), budget = Budget(limit), ran_out = false
   keep_better(edit best, fill(job, two_grids(job)))
 
-  // The rough search comes first, since on a large sheet the full one may be out of reach.
-  for detail in Detail.all {
-    if ran_out or best.count() >= upper_bound { break }
-    search(edit best, upper_bound, detail, edit budget) catch OutOfSteps(_) { ran_out = true }
+  // Two stages can only make strips whose copies all lie the same way. Sorted by that, they're two
+  // grids, so there's nothing more to search for.
+  if job.cutting != :two_stages {
+    // The rough search comes first, since on a large sheet the full one may be out of reach.
+    for detail in Detail.all {
+      if ran_out or best.count() >= upper_bound { break }
+      search(edit best, upper_bound, detail, edit budget) catch OutOfSteps(_) { ran_out = true }
+    }
   }
 
   // These come last, so a job that the search solves doesn't wait for them.
   proof corners.bound_covers_corners(job, upper_bound)
-  if wants_corners(limit, upper_bound) and best.count() < upper_bound {
+  if wants_corners(job, limit, upper_bound) and best.count() < upper_bound {
     keep_better(edit best, fill(job, corner_grids(job)))
   }
 
@@ -86,8 +91,8 @@ pub fn solve(job: Job, limit: Int) -> Answer {
 
 // A budget below the default asks for a quick answer, so it gets no more work that it doesn't pay
 // for.
-fn wants_corners(limit: Int, upper_bound: Int) -> Bool {
-  limit >= default_budget and upper_bound <= most_copies_for_corners
+fn wants_corners(job: Job, limit: Int, upper_bound: Int) -> Bool {
+  job.cutting == :free and limit >= default_budget and upper_bound <= most_copies_for_corners
 }
 
 // What was found before the budget ran out is still kept.

@@ -21,12 +21,17 @@ pub data Gaps { horizontal: Length = 0, vertical: Length = 0 }
 
 pub fn Gaps.both(length: Length) -> Gaps { Gaps { horizontal: length, vertical: length } }
 
+// How the sheet will be cut. A free pattern may be any shape. Two stages make strips, and then
+// crosscut them.
+pub type Cutting = free | two_stages
+
 pub data Job {
   sheet: Dimensions,
   item: Dimensions,
   margins: Margins = Margins {},
   gaps: Gaps = Gaps {},
   may_turn: Bool = true,  // Whether a copy may lie at a right angle to the item as it's given.
+  cutting: Cutting = :free,
 }
 
 // One copy. Its top left corner is x to the right of the sheet's, and y below it.

@@ -104,6 +104,36 @@ fn bundles(job: Job, is_turned: Bool, at_right: Bool, at_bottom: Bool) -> List<B
   found
 }
 
+// The most copies in strips that are then crosscut, whichever way the strips run.
+pub fn best_by_strips(job: Job) -> Int {
+  (sheet, item, margins, gaps) = (job.sheet, job.item, job.margins, job.gaps)
+  width = sheet.width - margins.left - margins.right
+  height = sheet.height - margins.top - margins.bottom
+  var shapes: List<(Int, Int)> = [(item.width, item.height)]
+  if job.may_turn { shapes.push((item.height, item.width)) }
+
+  columns =
+    shapes.map(((across, down)) => { (across, best_line(height, gaps.vertical, [(down, 1)])) })
+
+  rows = shapes.map(((across, down)) => (down, best_line(width, gaps.horizontal, [(across, 1)])))
+  max(best_line(width, gaps.horizontal, columns), best_line(height, gaps.vertical, rows))
+}
+
+// The most copies in a line of parts, in any order. Each part is a length, and the copies in it.
+fn best_line(length: Int, gap: Int, parts: [(Int, Int)]) -> Int {
+  var best: List<Int> = [0]
+  for end in 1..=length {
+    var most = best[end - 1]
+    for (size, count) in parts {
+      if size <= end { most = max(most, count + best[max(end - size - gap, 0)]) }
+    }
+
+    best.push(most)
+  }
+
+  best[best.size - 1]
+}
+
 // The most copies that straight splits and pinwheels can give.
 pub fn best_by_cuts(job: Job) -> Int {
   // Each piece includes a gap at its right and at its bottom.
