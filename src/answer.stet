@@ -103,7 +103,12 @@ fn search(edit best: Pattern, upper_bound: Int, detail: Detail, edit budget: Bud
   job = best.job
   (room, tiles) = (room_of(job), tiles_of(job))
   var table = Table(room, tiles, scales_for(tiles), detail, edit budget), ran_out = false
-  table.improve(upper_bound, edit budget) catch OutOfSteps(_) { ran_out = true }
+  if job.cutting == :free {
+    table.improve(upper_bound, edit budget) catch OutOfSteps(_) { ran_out = true }
+  } else {
+    table.improve_by_splits(edit budget) catch OutOfSteps(_) { ran_out = true }
+  }
+
   keep_better(edit best, fill(job, table.divide(room)))
   if ran_out { fail OutOfSteps {} }
 }

@@ -21,9 +21,9 @@ pub data Gaps { horizontal: Length = 0, vertical: Length = 0 }
 
 pub fn Gaps.both(length: Length) -> Gaps { Gaps { horizontal: length, vertical: length } }
 
-// How the sheet will be cut. A free pattern may be any shape. Two stages make strips, and then
-// crosscut them.
-pub type Cutting = free | two_stages
+// How the sheet will be cut. A free pattern may be any shape. A guillotine only cuts right across a
+// piece, and in two stages it makes strips and then crosscuts them.
+pub type Cutting = free | guillotine | two_stages
 
 pub data Job {
   sheet: Dimensions,

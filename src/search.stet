@@ -88,6 +88,17 @@ pub fn Table.improve(edit self, enough: Int, edit budget: Budget) {
   }
 }
 
+// This is for a guillotine. Without pinwheels, each piece is settled in one sweep.
+pub fn Table.improve_by_splits(edit self, edit budget: Budget) {
+  claim @has_axes_of(old self)
+  claim budget.limit == old budget.limit
+
+  (last_i, last_j) = (@xs.positions.size - 1, @ys.positions.size - 1)
+  for i in 1..last_i + 1 {
+    for j in 1..last_j + 1 { @try_splits(i, j, edit budget) }
+  }
+}
+
 // Tries splits in each piece whose effort is above `settled`, and pinwheels too if it's in reach.
 fn Table.sweep(edit self, settled: i128, reach: i128, edit budget: Budget) {
   claim @has_axes_of(old self)

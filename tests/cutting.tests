@@ -3,7 +3,7 @@
 import sheetfit { Answer, Cutting, Gaps, Job, Margins, default_budget, fit }
 import ./helpers { bare, best_grid, expect_valid, mixed_job, small_job }
 import ./knife { expect_cuts_free_the_copies, stages_of }
-import ./model { best_by_strips }
+import ./model { best_by_cuts, best_by_strips }
 
 const labels = Job { ..bare(210, 297, 44, 27), margins: Margins.all(5), gaps: Gaps.both(2) }
 
@@ -43,6 +43,59 @@ test "two stages give the best strips, with any budget" (seed: u64) {
 test "two stages don't run out on the largest sheet" {
   answer = fit_for(:two_stages, bare(999_999_999, 999_999_997, 5, 3), budget: 0)
   expect answer.pattern.count() == 66_666_666_399_999_997 and not answer.ran_out
+}
+
+test "a guillotine's best pattern needn't be called optimal" {
+  answer = fit_for(:guillotine, labels)
+  expect answer.pattern.count() == 40 and stages_to_cut(answer) > 2
+  expect not answer.is_optimal() and not answer.ran_out
+
+  quick = fit_for(:guillotine, labels, budget: 0)
+  expect quick.pattern.count() == 39 and stages_to_cut(quick) == 2 and quick.ran_out
+}
+
+test "a guillotine gets no pinwheel or corner pattern" {
+  cards = Job {
+    ..bare(320, 450, 107, 51),
+    margins: Margins { ..Margins.all(5), top: 10 },
+    gaps: Gaps { horizontal: 4, vertical: 3 },
+  }
+
+  (job, count) = each((bare(5, 5, 3, 2), 3), (cards, 19), (bare(2440, 2440, 1296, 8), 448))
+  answer = fit_for(:guillotine, job)
+  expect answer.pattern.count() == count and stages_to_cut(answer) == 2
+}
+
+test "a guillotine's pattern is optimal if it meets the bound" {
+  answer = fit_for(:guillotine, bare(7000, 10_000, 614, 218))
+  expect answer.pattern.count() == 521 and answer.is_optimal() and stages_to_cut(answer) > 2
+}
+
+test "a guillotine gets as many copies as trying every split does, in two stages if it can" (
+  seed: u64,
+) {
+  job = Job { ..each(small_job(seed), mixed_job(seed)), cutting: :guillotine }
+  answer = fit(job)
+  expect answer.pattern.count() == best_by_cuts(job) and not answer.ran_out
+  expect (stages_to_cut(answer) > 2) == (answer.pattern.count() > best_by_strips(job))
+}
+
+test "a guillotine's search can be cut short anywhere, and more budget never loses a copy" (
+  seed: u64,
+) {
+  job = Job { ..mixed_job(seed), cutting: :guillotine }
+  whole = fit(job)
+  var count = best_by_strips(job)
+  for share in 0..=8 {
+    budget = whole.steps * share / 8
+    answer = fit(job, budget)
+    expect answer.pattern.count() >= count and answer.pattern.cuts() is not none
+    expect answer.mirror_images().all(image => image.cuts() is not none)
+    expect answer.ran_out == (budget < whole.steps and not answer.is_optimal())
+    count = answer.pattern.count()
+  }
+
+  expect count == whole.pattern.count()
 }
 
 test "the bound is the same however a job is cut, and a plain grid wins a tie" (

@@ -134,7 +134,7 @@ fn best_line(length: Int, gap: Int, parts: [(Int, Int)]) -> Int {
   best[best.size - 1]
 }
 
-// The most copies that straight splits and pinwheels can give.
+// The most copies that straight splits can give, with pinwheels too if the job is free.
 pub fn best_by_cuts(job: Job) -> Int {
   // Each piece includes a gap at its right and at its bottom.
   (across, down) = (job.gaps.horizontal, job.gaps.vertical)
@@ -157,7 +157,8 @@ pub fn best_by_cuts(job: Job) -> Int {
       for y in 1..h { count = max(count, best[w][y] + best[w][h - y]) }
 
       // This only saves time, where there's no area left for another copy.
-      if (count + 1) * least_area <= w * h { count = max(count, best_pinwheel(best, w, h)) }
+      has_room = (count + 1) * least_area <= w * h
+      if job.cutting == :free and has_room { count = max(count, best_pinwheel(best, w, h)) }
       best[w][h] = count
     }
   }
