@@ -1,6 +1,8 @@
-import sheetfit { Cut, Gaps, Job, Margins, fit }
-import ./helpers { bare, mixed_job, small_job }
-import ./knife { expect_cuts_free_the_copies, slow_cuts }
+import random
+import sheetfit { Cut, Gaps, Job, Margins, Placement, fit }
+import /src/cuts { cuts_for }
+import ./helpers { are_apart, bare, mixed_job, small_job }
+import ./knife { expect_cuts_free_the_copies, slow_cuts, stages_of }
 
 fn vertical(stage: Int, x: Int, start: Int, end: Int) -> Cut {
   Cut { stage, direction: :vertical, position: x, start, end }
@@ -97,7 +99,44 @@ test "a sheet that only needs cutting one way takes one stage" {
 test "a pattern and its mirror images give the cuts that the rules describe" (seed: u64) {
   answer = fit(each(small_job(seed), mixed_job(seed)))
   for pattern in [answer.pattern] + answer.mirror_images() {
-    expect pattern.cuts() == slow_cuts(pattern)
+    expect pattern.cuts() == slow_cuts(pattern.job, pattern.copies())
     if pattern.cuts() is not none { expect_cuts_free_the_copies(pattern) }
   }
+}
+
+// The search seldom makes a pattern that takes more than three stages, but scattered copies do.
+fn scattered(seed: u64) -> (Job, List<Placement>) {
+  var rng = random.new(seed), copies = List<Placement>()
+  job = Job {
+    ..bare(24, 20, 5, 2),
+    gaps: Gaps { horizontal: rng.below(3), vertical: rng.below(3) },
+  }
+
+  for _ in 0..rng.below(20) {
+    is_turned = rng.below(2) == 0
+    (width, height) = if is_turned { (2, 5) } else { (5, 2) }
+    one = Placement {
+      x: rng.below(25 - width),
+      y: rng.below(21 - height),
+      width,
+      height,
+      is_turned,
+    }
+
+    if copies.all(other => are_apart(job.gaps, one, other)) { copies.push(one) }
+  }
+
+  (job, copies)
+}
+
+test "scattered copies give the cuts that the rules describe, however many stages that takes" {
+  var most_stages = 0
+  for seed in 0..2000 {
+    (job, copies) = scattered(u64(seed))
+    cuts = cuts_for(job, copies)
+    expect cuts == slow_cuts(job, copies)
+    if cuts is some(list) { most_stages = max(most_stages, stages_of(list)) }
+  }
+
+  expect most_stages >= 6
 }

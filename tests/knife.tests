@@ -1,6 +1,6 @@
 // Cutting, done slowly from the rules' words. This shares no code with the package.
 
-import sheetfit { Cut, Direction, Pattern, Placement }
+import sheetfit { Cut, Direction, Job, Pattern, Placement }
 
 data Paper { left: Int, right: Int, top: Int, bottom: Int }
 
@@ -8,8 +8,8 @@ fn paper_of(one: Placement) -> Paper {
   Paper { left: one.x, right: one.x + one.width, top: one.y, bottom: one.y + one.height }
 }
 
-fn sheet_of(pattern: Pattern) -> Paper {
-  Paper { left: 0, right: pattern.job.sheet.width, top: 0, bottom: pattern.job.sheet.height }
+fn sheet_of(job: Job) -> Paper {
+  Paper { left: 0, right: job.sheet.width, top: 0, bottom: job.sheet.height }
 }
 
 // Swaps x and y for a horizontal cut, so that every cut can be treated as a vertical one.
@@ -43,7 +43,7 @@ fn is_entered(faced: Paper, cut: Cut) -> Bool {
 pub fn expect_cuts_free_the_copies(pattern: Pattern) {
   cuts = pattern.cuts() else panic("there's no list of cuts")
   copies = pattern.copies().map(one => paper_of(one))
-  var pieces: List<Paper> = [sheet_of(pattern)]
+  var pieces: List<Paper> = [sheet_of(pattern.job)]
   for cut in cuts {
     expect make(edit pieces, cut)
     expect not copies.any(one => is_entered(one.facing(cut.direction), cut))
@@ -54,32 +54,27 @@ pub fn expect_cuts_free_the_copies(pattern: Pattern) {
 
 pub fn stages_of(cuts: [Cut]) -> Int { cuts.map(cut => cut.stage).max() else 0 }
 
-// The list that a pattern should give.
-pub fn slow_cuts(pattern: Pattern) -> List<Cut>? {
-  ways = Direction.all.filter_map(first => slow_cuts_starting(pattern, first))
+// The list that these copies should give.
+pub fn slow_cuts(job: Job, copies: [Placement]) -> List<Cut>? {
+  ways = Direction.all.filter_map(first => slow_cuts_starting(first, job, copies))
   best = try ways.min_by(cuts => (stages_of(cuts), cuts.size))
   best.sorted_by(cut => (cut.stage, cut.position, cut.start))
 }
 
-fn slow_cuts_starting(pattern: Pattern, first: Direction) -> List<Cut>? {
-  (copies, gaps) = (pattern.copies().map(one => paper_of(one)), pattern.job.gaps)
-  var pieces: List<Paper> = [sheet_of(pattern)], cuts = List<Cut>(), stage = 0
+fn slow_cuts_starting(first: Direction, job: Job, placed: [Placement]) -> List<Cut>? {
+  (copies, gaps) = (placed.map(one => paper_of(one)), job.gaps)
+  var pieces: List<Paper> = [sheet_of(job)], cuts = List<Cut>(), stage = 0
   while not copies.all(one => pieces.has(one)) {
     stage += 1
     if stage > stages_of(cuts) + 2 { return none }  // Neither way had anything left to cut.
 
     is_vertical = (first == :vertical) == (stage % 2 == 1)
     direction: Direction = if is_vertical { :vertical } else { :horizontal }
+    gap = if is_vertical { gaps.horizontal } else { gaps.vertical }
     for piece in pieces.map(piece => piece.facing(direction)) {
       held = copies.map(one => one.facing(direction)).filter(one => piece.holds(one))
       for position in piece.left + 1..piece.right {
-        if not is_cut_at(
-          position,
-          held,
-          if is_vertical { gaps.horizontal } else { gaps.vertical },
-        ) {
-          continue
-        }
+        if not is_cut_at(position, held, gap) { continue }
 
         cut = Cut { stage, direction, position, start: piece.top, end: piece.bottom }
         expect make(edit pieces, cut)
