@@ -1,15 +1,38 @@
 // Runs the largest and most awkward jobs with the default budget, and prints how long each took.
 
-import sheetfit { Dimensions, Gaps, Job, default_budget, fit }
+import sheetfit { Cutting, Dimensions, Gaps, Job, Pattern, default_budget, fit }
 
 // Each job takes well under a second. One that isn't held back by its budget would take hours.
 const time_limit = 30s
+
+// This limit is the one that the README promises, for up to about 100,000 copies.
+const time_limit_for_cuts = 1s
 
 fn job_of(width: Int, height: Int, item_width: Int, item_height: Int) -> Job {
   Job {
     sheet: Dimensions { width, height },
     item: Dimensions { width: item_width, height: item_height },
   }
+}
+
+fn is_answered_in_time(name: Str, job: Job) -> Bool {
+  start = Clock.monotonic()
+  answer = fit(job)
+  took = Clock.monotonic() - start
+  count = answer.pattern.count()
+  Console.print("{name}: {count} copies, {answer.shortfall()} short, {answer.steps} steps, {took}")
+  if took > time_limit or answer.steps > default_budget { return false }
+  if count > 1_000_000 { return true }
+
+  answer.pattern.copies().size == count and is_cut_in_time(answer.pattern)
+}
+
+fn is_cut_in_time(pattern: Pattern) -> Bool {
+  start = Clock.monotonic()
+  cuts = pattern.cuts()
+  took = Clock.monotonic() - start
+  Console.print("  {cuts?.size else 0} cuts, {took}")
+  took <= time_limit_for_cuts and (cuts is not none or pattern.job.cutting == :free)
 }
 
 fn main() -> u8 {
@@ -19,6 +42,7 @@ fn main() -> u8 {
     ("hundreds of copies", job_of(1600, 1230, 137, 31)),
     ("thousands of copies", job_of(12_000, 10_000, 173, 111)),
     ("a hundred thousand copies", job_of(12_000, 10_000, 41, 29)),
+    ("a hundred thousand in one row", job_of(300_000, 2, 3, 2)),
     ("a long roll", job_of(14_906, 49, 9, 5)),
     ("a tall roll", job_of(49, 14_906, 5, 9)),
     ("slivers", job_of(3746, 845, 4, 297)),
@@ -31,15 +55,9 @@ fn main() -> u8 {
   ]
 
   for (name, job) in jobs {
-    start = Clock.monotonic()
-    answer = fit(job)
-    took = Clock.monotonic() - start
-    count = answer.pattern.count()
-    Console.print(
-      "{name}: {count} copies, {answer.shortfall()} short, {answer.steps} steps, {took}"
-    )
-    if took > time_limit or answer.steps > default_budget { return 1 }
-    if count <= 1_000_000 and answer.pattern.copies().size != count { return 1 }
+    for cutting in Cutting.all {
+      if not is_answered_in_time("{name}, {cutting}", Job { ..job, cutting }) { return 1 }
+    }
   }
 
   // No corner pattern brings these slats up to their bound, and the default can't pay for the

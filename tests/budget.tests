@@ -1,6 +1,6 @@
 // The budget limits memory too. No proof covers that, so it's measured here.
 
-import sheetfit { Gaps, Job, fit }
+import sheetfit { Cutting, Gaps, Job, fit }
 import sim
 import ./helpers { bare, small_job }
 
@@ -15,8 +15,10 @@ fn steps_and_bytes(job: Job, budget: Int) -> (Int, Int) {
 const unpaid_bytes = 8192
 
 fn expect_memory_is_paid_for(job: Job, budget: Int) {
-  (steps, bytes) = steps_and_bytes(job, budget)
-  expect bytes <= steps * 5 / 4 + unpaid_bytes
+  for cutting in Cutting.all {
+    (steps, bytes) = steps_and_bytes(Job { ..job, cutting }, budget)
+    expect bytes <= steps * 5 / 4 + unpaid_bytes
+  }
 }
 
 // Each job is tried with rising budgets, so that some run out just after they've paid for a table.
