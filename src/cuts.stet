@@ -3,7 +3,12 @@
 // This goes by the copies, and not by how the search arranged them, since a lane may run through
 // several blocks, and even through a pinwheel.
 
-import ./job { Cut, Direction, Gaps, Job, Length, Placement }
+part proofs/lanes
+
+import ./guillotine {
+  Lane, Paper, are_among, are_locked, can_be_guillotined, least_width, paper_of,
+}
+import ./job { Arrangement, Cut, Direction, Gaps, Job, Length, Placement, max_length }
 
 data Extent { low: Length, high: Length }
 
@@ -14,6 +19,9 @@ data Piece { outline: Outline, cut_from: Outline, copies: List<Placement> }
 
 // Returns none if the copies can't be guillotined.
 pub fn cuts_for(job: Job, copies: [Placement]) -> List<Cut>? {
+  proved require every one in copies { job.accepts(one) }
+  claim (result is not none) == can_be_guillotined(copies, job.gaps)
+
   vertical = try cuts_starting(:vertical, job, copies)
   horizontal = try cuts_starting(:horizontal, job, copies)
   if effort_of(horizontal) < effort_of(vertical) { horizontal } else { vertical }
@@ -23,6 +31,9 @@ pub fn cuts_for(job: Job, copies: [Placement]) -> List<Cut>? {
 fn effort_of(cuts: [Cut]) -> (Int, Int) { (cuts.last()?.stage else 0, cuts.size) }
 
 fn cuts_starting(first: Direction, job: Job, copies: [Placement]) -> List<Cut>? {
+  proved require every one in copies { job.accepts(one) }
+  claim (result is not none) == can_be_guillotined(copies, job.gaps)
+
   sheet = Outline {
     xs: Extent { low: 0, high: job.sheet.width },
     ys: Extent { low: 0, high: job.sheet.height },
@@ -31,12 +42,23 @@ fn cuts_starting(first: Direction, job: Job, copies: [Placement]) -> List<Cut>? 
   var pieces: List<Piece> = [Piece { outline: sheet, cut_from: sheet, copies }]
   var cuts = List<Cut>(), stage = 1, direction = first
   while not pieces.is_empty() {
+    invariant are_sound(pieces)
+    invariant can_be_guillotined(copies, job.gaps) == can_all_be_guillotined(pieces, job.gaps)
+    invariant if stage > 1 { are_left_by(other_way(direction), pieces, job.gaps) }
+    invariant 1 <= stage <= most_stages and are_small_enough(pieces, stage)
+    decreases most_stages - stage
+
     strips = strips_of(pieces, direction, job.gaps)
 
     // The stage before left no lane that runs the other way, so such a piece is stuck for good.
-    if stage > 1 and strips.any(strip => strip.outline == strip.cut_from) { return none }
+    if stage > 1 and strips.any(strip => strip.outline == strip.cut_from) {
+      proof stuck_piece_is_locked(pieces, strips, direction, job.gaps)
+      return none
+    }
 
     cuts.append(cuts_around(strips, stage, direction))
+    proof stage_keeps_locks(pieces, strips, direction, job.gaps)
+    proof stage_shrinks_pieces(pieces, strips, direction, job.gaps, stage)
     pieces = strips.into_filtered(strip => not strip.is_finished())
     (stage, direction) = (stage + 1, other_way(direction))
   }
@@ -45,17 +67,40 @@ fn cuts_starting(first: Direction, job: Job, copies: [Placement]) -> List<Cut>? 
 }
 
 fn strips_of(pieces: [Piece], direction: Direction, gaps: Gaps) -> List<Piece> {
+  proved require are_sound(pieces)
+  claim are_strips_of(result, pieces, direction, gaps)
+
   var strips = List<Piece>()
-  for piece in pieces { strips.append(piece.strips(direction, gaps)) }
+  for at, piece in pieces {
+    invariant are_strips_of(strips, pieces[..at], direction, gaps)
+
+    more = piece.strips(direction, gaps)
+    proof strips_join(strips, more, pieces, at, direction, gaps)
+    strips.append(more)
+  }
 
   strips
 }
 
 // What's left of a piece without its lanes that run this way, or the waste at either side.
 fn Piece.strips(self, direction: Direction, gaps: Gaps) -> List<Piece> {
+  proved require @is_sound()
+  claim are_sound(result)
+  claim every strip in result { strip.is_strip_of(self, direction, gaps) }
+  claim every one in @copies { is_held(one, result) }
+
   var copies = copy @copies, strips = List<Piece>(), done = 0
   copies.sort_by_int(one => low_edge(one, direction))
   while done < copies.size {
+    invariant 0 <= done <= copies.size and are_sound(strips)
+    invariant every strip in strips { strip.is_strip_of(self, direction, gaps) }
+    invariant every one in copies[..done] { is_held(one, strips) }
+    invariant every strip in strips {
+      every one in copies[done..] { is_past(one, strip.paper(), direction, gaps) }
+    }
+
+    decreases copies.size - done
+
     strip = first_strip(@outline, copies[done..], direction, gaps)
     done += strip.copies.size
     strips.push(strip)
@@ -66,9 +111,24 @@ fn Piece.strips(self, direction: Direction, gaps: Gaps) -> List<Piece> {
 
 // The copies are sorted by their low edges, and the strip takes them up to the first lane.
 fn first_strip(whole: Outline, copies: [Placement], direction: Direction, gaps: Gaps) -> Piece {
+  proved require copies.size > 0 and every one in copies { whole.paper().contains(paper_of(one)) }
+  proved require are_in_order(copies, direction)
+  claim result.is_sound() and result.is_solid(direction, gaps)
+  claim result.cut_from == whole and is_slice(result.paper(), whole.paper(), direction)
+  claim 1 <= result.copies.size <= copies.size and result.copies == copies[..result.copies.size]
+  claim result.paper().low(direction) == paper_of(copies[0]).low(direction)
+  claim every one in copies[result.copies.size..] { is_past(one, result.paper(), direction, gaps) }
+
   gap = if direction == :vertical { gaps.horizontal } else { gaps.vertical }
   var high = high_edge(copies[0], direction), count = 1
   while count < copies.size and low_edge(copies[count], direction) < high + gap {
+    invariant 1 <= count <= copies.size and high <= whole.paper().high(direction)
+    invariant every one in copies[..count] { paper_of(one).high(direction) <= high }
+    invariant any one in copies[..count] { paper_of(one).high(direction) == high }
+    invariant every position in paper_of(copies[0]).low(direction) + 1..high {
+      is_blocked(Lane { direction, position }, copies[..count], gaps)
+    }
+
     high = max(high, high_edge(copies[count], direction))
     count += 1
   }
@@ -122,6 +182,8 @@ fn low_edge(one: Placement, direction: Direction) -> Int {
 }
 
 fn high_edge(one: Placement, direction: Direction) -> Int {
+  proved require 0 <= paper_of(one).high(direction) <= max_length
+
   if direction == :vertical { one.x + one.width } else { one.y + one.height }
 }
 

@@ -4,6 +4,7 @@ part proofs/pattern
 
 import ./cuts { cuts_for }
 import ./division { Division }
+import ./guillotine
 import ./job { Cut, Job, Mirror, Placement }
 import ./tiles { Rect, Span, room_of, tile_of, tiles_of }
 
@@ -135,7 +136,11 @@ fn Block.copies(self, job: Job) -> List<Placement> {
 
 // Lists a guillotine's cuts by stage, then position, then start. Returns none if the pattern can't
 // be guillotined.
-pub fn Pattern.cuts(self) -> List<Cut>? { cuts_for(@job, @copies()) }
+pub fn Pattern.cuts(self) -> List<Cut>? {
+  claim (result is not none) == @can_be_guillotined()
+
+  cuts_for(@job, @copies())
+}
 
 // Mirrors the pattern inside the margins, which stay where they are.
 pub fn Pattern.mirrored(self, mirror: Mirror) -> Pattern {
@@ -166,6 +171,10 @@ pub spec fn Pattern.size(self) -> Int { @blocks.sum(block => block.columns * blo
 
 // What copy_at gives for every column and row of every block, even if that's too much to list.
 pub spec fn Pattern.placements(self) -> [Placement] { placements_in(@job, @blocks) }
+
+pub spec fn Pattern.can_be_guillotined(self) -> Bool {
+  guillotine.can_be_guillotined(@placements(), @job.gaps)
+}
 
 spec fn placements_in(job: Job, blocks: [Block]) -> [Placement] {
   last = blocks.last() else return []
