@@ -3,10 +3,11 @@
 // This goes by the copies, and not by how the search arranged them, since a lane may run through
 // several blocks, and even through a pinwheel.
 
-part proofs/lanes
+part proofs/cuts, proofs/lanes
 
 import ./guillotine {
-  Lane, Paper, are_among, are_locked, can_be_guillotined, least_width, paper_of,
+  Lane, Paper, are_among, are_locked, are_sorted, can_be_made, free_the_copies, pieces_after,
+  can_be_guillotined, least_width, paper_of,
 }
 import ./job { Arrangement, Cut, Direction, Gaps, Job, Length, Placement, max_length }
 
@@ -21,6 +22,7 @@ data Piece { outline: Outline, cut_from: Outline, copies: List<Placement> }
 pub fn cuts_for(job: Job, copies: [Placement]) -> List<Cut>? {
   proved require every one in copies { job.accepts(one) }
   claim (result is not none) == can_be_guillotined(copies, job.gaps)
+  claim if result is some(list) { free_the_copies(list, job, copies) and are_sorted(list) }
 
   vertical = try cuts_starting(:vertical, job, copies)
   horizontal = try cuts_starting(:horizontal, job, copies)
@@ -33,6 +35,7 @@ fn effort_of(cuts: [Cut]) -> (Int, Int) { (cuts.last()?.stage else 0, cuts.size)
 fn cuts_starting(first: Direction, job: Job, copies: [Placement]) -> List<Cut>? {
   proved require every one in copies { job.accepts(one) }
   claim (result is not none) == can_be_guillotined(copies, job.gaps)
+  claim if result is some(list) { free_the_copies(list, job, copies) and are_sorted(list) }
 
   sheet = Outline {
     xs: Extent { low: 0, high: job.sheet.width },
@@ -45,6 +48,8 @@ fn cuts_starting(first: Direction, job: Job, copies: [Placement]) -> List<Cut>? 
     invariant are_sound(pieces)
     invariant can_be_guillotined(copies, job.gaps) == can_all_be_guillotined(pieces, job.gaps)
     invariant if stage > 1 { are_left_by(other_way(direction), pieces, job.gaps) }
+    invariant are_under_way(job, copies, cuts, pieces)
+    invariant are_sorted(cuts) and every cut in cuts { cut.stage < stage }
     invariant 1 <= stage <= most_stages and are_small_enough(pieces, stage)
     decreases most_stages - stage
 
@@ -56,13 +61,16 @@ fn cuts_starting(first: Direction, job: Job, copies: [Placement]) -> List<Cut>? 
       return none
     }
 
-    cuts.append(cuts_around(strips, stage, direction))
+    more = cuts_around(strips, stage, direction)
+    proof stage_frees_strips(job, copies, cuts, pieces, more, strips, direction)
+    cuts.append(more)
     proof stage_keeps_locks(pieces, strips, direction, job.gaps)
     proof stage_shrinks_pieces(pieces, strips, direction, job.gaps, stage)
     pieces = strips.into_filtered(strip => not strip.is_finished())
     (stage, direction) = (stage + 1, other_way(direction))
   }
 
+  proof no_cut_enters_a_piece(job, cuts)
   cuts
 }
 
@@ -139,8 +147,24 @@ fn first_strip(whole: Outline, copies: [Placement], direction: Direction, gaps: 
 
 // The cuts that free these strips, by position and then start.
 fn cuts_around(strips: [Piece], stage: Int, direction: Direction) -> List<Cut> {
+  proved require every a in strips {
+    every b in strips {
+      a.cut_from == b.cut_from or a.cut_from.paper().avoids(b.cut_from.paper())
+    }
+  }
+
+  proved require every strip in strips {
+    is_slice(strip.paper(), strip.cut_from.paper(), direction)
+  }
+
+  claim are_cuts_around(result, strips, direction)
+  claim are_sorted(result) and every cut in result { cut.stage == stage }
+
   var cuts = List<Cut>()
-  for strip in strips {
+  for at, strip in strips {
+    invariant are_cuts_around(cuts, strips[..at], direction)
+    invariant every cut in cuts { cut.stage == stage }
+
     (sides, whole) = (strip.outline.across(direction), strip.cut_from.across(direction))
     Extent { low: start, high: end } = strip.outline.along(direction)
     if whole.low < sides.low {

@@ -1,6 +1,6 @@
 // The words that the claims use about lanes and cuts. None of the code calls these.
 
-import ./job { Arrangement, Direction, Gaps, Placement }
+import ./job { Arrangement, Cut, Direction, Gaps, Job, Placement }
 
 // A piece of the sheet, or the part of it that a copy covers.
 pub spec data Paper { left: Int, right: Int, top: Int, bottom: Int }
@@ -65,4 +65,60 @@ pub spec fn Paper.contains(self, inner: Paper) -> Bool {
 
 pub spec fn Paper.avoids(self, other: Paper) -> Bool {
   @right <= other.left or other.right <= @left or @bottom <= other.top or other.bottom <= @top
+}
+
+// Whether the cut passes through the inside of the paper.
+pub spec fn Paper.is_entered_by(self, cut: Cut) -> Bool {
+  match cut.direction {
+    :vertical => @left < cut.position < @right and cut.start < @bottom and @top < cut.end
+    :horizontal => @top < cut.position < @bottom and cut.start < @right and @left < cut.end
+  }
+}
+
+// Whether the cut runs right across the paper, no further, and not along its edge.
+pub spec fn Paper.is_crossed_by(self, cut: Cut) -> Bool {
+  match cut.direction {
+    :vertical => @left < cut.position < @right and cut.start == @top and cut.end == @bottom
+    :horizontal => @top < cut.position < @bottom and cut.start == @left and cut.end == @right
+  }
+}
+
+pub spec fn Paper.halves(self, cut: Cut) -> [Paper] {
+  match cut.direction {
+    :vertical => [Paper { ..self, right: cut.position }, Paper { ..self, left: cut.position }]
+    :horizontal => [Paper { ..self, bottom: cut.position }, Paper { ..self, top: cut.position }]
+  }
+}
+
+// Every piece of the sheet, waste included, once these cuts have been made in order.
+pub spec fn pieces_after(job: Job, cuts: [Cut]) -> [Paper] {
+  sheet = Paper { left: 0, right: job.sheet.width, top: 0, bottom: job.sheet.height }
+  last = cuts.last() else return [sheet]
+  pieces_after(job, cuts[..cuts.size - 1])
+    .flat_map(piece => if piece.is_crossed_by(last) { piece.halves(last) } else { [piece] })
+}
+
+// Whether each cut runs right across a piece that the ones before it have left.
+pub spec fn can_be_made(job: Job, cuts: [Cut]) -> Bool {
+  every at, cut in cuts {
+    any piece in pieces_after(job, cuts[..at]) { piece.is_crossed_by(cut) }
+  }
+}
+
+// Rule 12.
+pub spec fn free_the_copies(cuts: [Cut], job: Job, copies: [Placement]) -> Bool {
+  can_be_made(job, cuts) and every one in copies {
+    pieces_after(job, cuts).has(paper_of(one))
+      and every cut in cuts { not paper_of(one).is_entered_by(cut) }
+  }
+}
+
+// By stage, then position, then start, with no cut there twice.
+pub spec fn are_sorted(cuts: [Cut]) -> Bool {
+  every j in 0..cuts.size {
+    every i in 0..j {
+      (cuts[i].stage, cuts[i].position, cuts[i].start)
+        < (cuts[j].stage, cuts[j].position, cuts[j].start)
+    }
+  }
 }

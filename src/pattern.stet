@@ -138,6 +138,8 @@ fn Block.copies(self, job: Job) -> List<Placement> {
 // be guillotined.
 pub fn Pattern.cuts(self) -> List<Cut>? {
   claim (result is not none) == @can_be_guillotined()
+  claim if result is some(list) { guillotine.free_the_copies(list, @job, @placements()) }
+  claim if result is some(list) { guillotine.are_sorted(list) }
 
   cuts_for(@job, @copies())
 }
