@@ -49,6 +49,7 @@ pub fn fit(job: Job, budget: Steps = default_budget) -> Answer uses nothing {
 
   claim job.nothing_beats(result.upper_bound)
   claim 0 <= result.steps <= budget
+  claim if job.cutting != :free { result.pattern.can_be_guillotined() }
   claim if job.cutting == :two_stages { result.steps == 0 and not result.ran_out }
 
   answer.solve(job, budget)

@@ -25,6 +25,7 @@ pub type Answer {
   claim @pattern.job.no_split_beats(@pattern.size())
   claim @pattern.job.nothing_beats(@upper_bound)
   claim @pattern.yields_to_grids()
+  claim if @pattern.job.cutting != :free { @pattern.can_be_guillotined() }
 
 // The most copies by which any other arrangement could beat the pattern.
 pub fn Answer.shortfall(self) -> Int {
@@ -50,6 +51,9 @@ pub fn Answer.mirror_images(self) -> List<Pattern> {
   claim result[0].is_image_of(@pattern, :left_right)
   claim result[1].is_image_of(@pattern, :top_bottom)
   claim result[2].is_image_of(@pattern, :both)
+  claim if @pattern.job.cutting != :free {
+    every image in result { image.can_be_guillotined() }
+  }
 
   Mirror.all.map(mirror => @pattern.mirrored(mirror))
 }
@@ -98,6 +102,10 @@ fn wants_corners(job: Job, limit: Int, upper_bound: Int) -> Bool {
 // What was found before the budget ran out is still kept.
 fn search(edit best: Pattern, upper_bound: Int, detail: Detail, edit budget: Budget) {
   claim best == old best or (best.job == old best.job and best.size() > (old best).size())
+  claim if best.job.cutting != :free and (old best).can_be_guillotined() {
+    best.can_be_guillotined()
+  }
+
   claim budget.limit == old budget.limit
 
   job = best.job

@@ -1,6 +1,10 @@
 // Cuts the room into regions, each of which will hold a plain grid. The regions are proved never to
 // overlap, whichever cuts are made, so a search only has to show that each cut fits its region.
 
+part proofs/division
+
+import ./guillotine { Lane, are_locked }
+import ./job { Gaps, Placement }
 import ./tiles { Rect, Span, total_area }
 
 // Each distance is from the top left corner of the region that's cut.
@@ -39,6 +43,7 @@ pub type Division { pub readonly room: Rect, pub readonly regions: List<Rect> }
 
 pub fn Division.new(room: Rect) -> Division {
   claim result.room == room and result.regions == [room]
+  claim can_be_parted(result.regions)
 
   Division { room, regions: [room] }
 }
@@ -56,7 +61,9 @@ pub fn Division.trim(edit self, at: Size, width: Span, height: Span) {
   require at < @regions.size and width <= @regions[at].width and height <= @regions[at].height
   claim @room == old @room
   claim @regions == (old @regions).with_item_at(at, Rect { ..(old @regions)[at], width, height })
+  claim if can_be_parted(old @regions) { can_be_parted(@regions) }
 
+  proof trimming_keeps_parted(@room, @regions, at, width, height)
   @regions[at] = piece(@regions[at], 0, width, 0, height)
 }
 
@@ -67,7 +74,9 @@ pub fn Division.cut(edit self, at: Size, cut: Cut) {
   spec pieces_made = pieces_of(old @regions[at], cut)
   claim @room == old @room
   claim @regions == (old @regions).with_item_at(at, pieces_made[0]) + pieces_made[1..]
+  claim if can_be_parted(old @regions) and cut is not :pinwheel(_) { can_be_parted(@regions) }
 
+  proof splitting_keeps_parted(@room, @regions, at, cut)
   pieces = pieces_of(@regions[at], cut)
   @regions[at] = pieces[0]
   @regions.extend(pieces[1..])
@@ -96,6 +105,32 @@ fn piece(whole: Rect, left: Span, right: Span, top: Span, bottom: Span) -> Rect 
   require left <= right <= whole.width, top <= bottom <= whole.height
 
   Rect { x: whole.x + left, y: whole.y + top, width: right - left, height: bottom - top }
+}
+
+pub spec data Group { copies: List<Placement>, gaps: Gaps }
+
+// Whether lanes can part the regions, whatever they hold. Then no locked group spans two of them.
+pub spec fn can_be_parted(regions: [Rect]) -> Bool {
+  every group: Group {
+    if are_locked(group.copies, group.gaps) and group.is_spread_over(regions) {
+      any region in regions { group.is_in(region) }
+    }
+  }
+}
+
+pub spec fn Group.is_spread_over(self, regions: [Rect]) -> Bool {
+  every one in @copies {
+    any region in regions { is_tile_in(region, one, @gaps) }
+  }
+}
+
+pub spec fn Group.is_in(self, region: Rect) -> Bool {
+  every one in @copies { is_tile_in(region, one, @gaps) }
+}
+
+pub spec fn is_tile_in(region: Rect, one: Placement, gaps: Gaps) -> Bool {
+  region.x <= one.x < one.x + one.width <= region.x + region.width - gaps.horizontal
+    and region.y <= one.y < one.y + one.height <= region.y + region.height - gaps.vertical
 }
 
 // No more passes than this are needed to finish these regions, if each pass either finishes one or

@@ -1,11 +1,11 @@
 // A pattern is a list of plain grids, so it stays small however many copies it has.
 
-part proofs/pattern
+part proofs/grids, proofs/pattern
 
 import ./cuts { cuts_for }
-import ./division { Division }
-import ./guillotine
-import ./job { Cut, Job, Mirror, Placement }
+import ./division { Division, Group, can_be_parted, is_tile_in }
+import ./guillotine { Lane, are_among, are_locked, can_be_guillotined, least_width, paper_of }
+import ./job { Arrangement, Cut, Direction, Job, Mirror, Placement }
 import ./tiles { Rect, Span, room_of, tile_of, tiles_of }
 
 // A plain grid of copies that are exactly the job's gaps apart. Its top left copy is at (x, y).
@@ -37,12 +37,14 @@ pub type Pattern { pub readonly job: Job, pub readonly blocks: List<Block> }
 // Fills the sheet with its best plain grid.
 pub fn plain_grid(job: Job) -> Pattern {
   claim result.job == job and job.no_grid_beats(result.size())
-  claim result.yields_to_grids()
+  claim result.yields_to_grids() and result.can_be_guillotined()
 
   proof tiles.grids_agree(job, false)
   proof tiles.grids_agree(job, true)  // The same goes for the turned grid.
   block = grid_in(job, room_of(job))
-  Pattern { job, blocks: if block.count() > 0 { [block] } else { [] } }
+  grid = Pattern { job, blocks: if block.count() > 0 { [block] } else { [] } }
+  proof grids_can_be_guillotined(grid, Division(room_of(job)))
+  grid
 }
 
 // Fills each region with its best plain grid.
@@ -50,6 +52,7 @@ pub fn fill(job: Job, division: Division) -> Pattern {
   proved require division.room == room_of(job)
   claim result.job == job
   claim result.size() == tiles_of(job).count_in(division.regions)
+  claim if can_be_parted(division.regions) { result.can_be_guillotined() }
 
   var blocks = List<Block>()
   for at, region in division.regions {
@@ -57,6 +60,7 @@ pub fn fill(job: Job, division: Division) -> Pattern {
       every later in at..division.regions.size { block.is_outside(job, division.regions[later]) }
     }
 
+    invariant are_grids_in(job, blocks, division.regions)
     invariant blocks.sum(block => block.columns * block.rows)
       == tiles_of(job).count_in(division.regions[..at])
     invariant tiles_of(job).count_in(division.regions[..at])
@@ -66,7 +70,9 @@ pub fn fill(job: Job, division: Division) -> Pattern {
     if block.count() > 0 { blocks.push(block) }
   }
 
-  Pattern { job, blocks }
+  filled = Pattern { job, blocks }
+  proof grids_can_be_guillotined(filled, division)
+  filled
 }
 
 // Takes the other pattern only if it has more copies, so a tie keeps the one that was found first.
@@ -147,9 +153,12 @@ pub fn Pattern.cuts(self) -> List<Cut>? {
 // Mirrors the pattern inside the margins, which stay where they are.
 pub fn Pattern.mirrored(self, mirror: Mirror) -> Pattern {
   claim result.is_image_of(self, mirror)
+  claim if @can_be_guillotined() { result.can_be_guillotined() }
 
   image = Pattern { job: @job, blocks: @blocks.map(block => block.mirrored(@job, mirror)) }
   proof blocks_are_reflected(self, image, mirror, @blocks.size)
+  proof blocks_are_reflected(image, self, mirror, @blocks.size)
+  proof images_can_be_guillotined(@job, mirror, @placements(), image.placements())
   image
 }
 
@@ -175,7 +184,7 @@ pub spec fn Pattern.size(self) -> Int { @blocks.sum(block => block.columns * blo
 pub spec fn Pattern.placements(self) -> [Placement] { placements_in(@job, @blocks) }
 
 pub spec fn Pattern.can_be_guillotined(self) -> Bool {
-  guillotine.can_be_guillotined(@placements(), @job.gaps)
+  can_be_guillotined(@placements(), @job.gaps)
 }
 
 spec fn placements_in(job: Job, blocks: [Block]) -> [Placement] {

@@ -7,7 +7,7 @@ part proofs/search
 import ./axis { Axis, Detail }
 import ./bound { Scale, most_scales, passes_per_scale, upper_bound }
 import ./budget { Budget }
-import ./division { Cut, Division, Hub, cutting_takes_a_pass, passes_left }
+import ./division { Cut, Division, Hub, can_be_parted, cutting_takes_a_pass, passes_left }
 import ./tiles { Rect, Span, Tiles }
 
 const bytes_per_piece = 64
@@ -43,6 +43,7 @@ pub fn Table.new(
   edit budget: Budget,
 ) -> Table {
   require scales.size <= most_scales
+  claim if succeeds { result.has_no_pinwheel() }
   claim budget.limit == old budget.limit
 
   xs = Axis(room.width, tiles.first.width, tiles.second.width, detail, edit budget)
@@ -59,6 +60,7 @@ fn Table.of_grids(
   edit budget: Budget,
 ) -> Table {
   require scales.size <= most_scales
+  claim if succeeds { result.has_no_pinwheel() }
   claim budget.limit == old budget.limit
 
   budget.spend_on_memory(xs.positions.size * ys.positions.size, bytes_per_piece)
@@ -90,6 +92,7 @@ pub fn Table.improve(edit self, enough: Int, edit budget: Budget) {
 
 // This is for a guillotine. Without pinwheels, each piece is settled in one sweep.
 pub fn Table.improve_by_splits(edit self, edit budget: Budget) {
+  claim if (old self).has_no_pinwheel() { @has_no_pinwheel() }
   claim @has_axes_of(old self)
   claim budget.limit == old budget.limit
 
@@ -126,6 +129,7 @@ fn pinwheel_effort(i: Span, j: Span) -> i128 { i128(i * i) * j }
 fn Table.try_splits(edit self, i: Size, j: Size, edit budget: Budget) {
   proved require @has_piece(i, j) and i > 0 and j > 0
   claim if succeeds { @is_up_to_date(i, j) }
+  claim if (old self).has_no_pinwheel() { @has_no_pinwheel() }
   claim budget.credit() >= (old budget).credit()
   claim @has_axes_of(old self)
   claim budget.limit == old budget.limit
@@ -211,6 +215,7 @@ fn Table.record(edit self, i: Size, j: Size, choice: Choice) {
   proved require @has_piece(i, j) and @suits(i, j, choice)
   proved require choice.count == @held_by(i, j, choice.plan) >= @held_by(i, j, @plans[i][j])
   claim @is_up_to_date(i, j)
+  claim if (old self).has_no_pinwheel() and choice.plan is not :pinwheel(_) { @has_no_pinwheel() }
   claim @has_axes_of(old self)
 
   (@counts[i][j], @blocks[i][j], @plans[i][j]) = (choice.count, choice.blocks, choice.plan)
@@ -352,9 +357,11 @@ fn Table.cut_of(self, i: Size, j: Size) -> Cut? {
 // Cuts the room as the table says, until only plain grids are left.
 pub fn Table.divide(self, room: Rect) -> Division {
   claim result.room == room
+  claim if @has_no_pinwheel() { can_be_parted(result.regions) }
 
   var division = Division(room), at = 0
   while at < division.regions.size {
+    invariant if @has_no_pinwheel() { can_be_parted(division.regions) }
     decreases passes_left(division.regions[at..])
 
     region = division.regions[at]

@@ -3,7 +3,7 @@
 
 part proofs/two_grids
 
-import ./division { Division }
+import ./division { Division, can_be_parted }
 import ./job { Job }
 import ./mix { Part, best_mix, mix_is_within, no_mix_beats }
 import ./tiles { Span, Tile, lines_agree, room_of, tiles_of }
@@ -11,6 +11,7 @@ import ./tiles { Span, Tile, lines_agree, room_of, tiles_of }
 pub fn two_grids(job: Job) -> Division {
   claim result.room == room_of(job)
   claim job.no_split_beats(tiles_of(job).count_in(result.regions))
+  claim can_be_parted(result.regions)
 
   room = room_of(job)
   (first, second) = (tiles_of(job).first, tiles_of(job).second)

@@ -45,6 +45,12 @@ spec fn Table.has_piece(self, i: Int, j: Int) -> Bool {
 
 spec fn Table.has_axes_of(self, other: Table) -> Bool { @xs == other.xs and @ys == other.ys }
 
+pub spec fn Table.has_no_pinwheel(self) -> Bool {
+  every column in @plans {
+    every plan in column { plan is not :pinwheel(_) }
+  }
+}
+
 spec fn Table.suits(self, i: Int, j: Int, choice: Choice) -> Bool {
   @has_piece(i, j)
     and is_sound(@xs.positions[i], @ys.positions[j], choice.count, choice.blocks)

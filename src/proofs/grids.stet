@@ -1,0 +1,157 @@
+// Why grids that lanes can part can be guillotined, and so can their mirror images.
+
+part of pattern
+
+spec fn Block.has(self, job: Job, one: Placement) -> Bool {
+  any row in 0..@rows {
+    any column in 0..@columns { one == @copy_at(job, column, row) }
+  }
+}
+
+proof fn rows_are_in_block(job: Job, block: Block, rows: Int) {
+  require 0 <= rows <= block.rows
+  claim every one in block.first_rows(job, rows) { block.has(job, one) }
+
+  if rows > 0 {
+    rows_are_in_block(job, block, rows - 1)
+    row_is_in_block(job, block, rows - 1, block.columns)
+  }
+}
+
+proof fn row_is_in_block(job: Job, block: Block, row: Int, columns: Int) {
+  require 0 <= row < block.rows, 0 <= columns <= block.columns
+  claim every one in block.start_of_row(job, row, columns) { block.has(job, one) }
+
+  if columns > 0 { row_is_in_block(job, block, row, columns - 1) }
+}
+
+proof fn copies_are_in_blocks(job: Job, blocks: [Block]) {
+  claim every one in placements_in(job, blocks) {
+    any block in blocks { block.has(job, one) }
+  }
+
+  if blocks.last() is some(last) {
+    copies_are_in_blocks(job, blocks[..blocks.size - 1])
+    rows_are_in_block(job, last, last.rows)
+  }
+}
+
+// Whether two copies have their edges in line, or else have room for a lane between them.
+spec fn are_in_step(job: Job, a: Placement, b: Placement, direction: Direction) -> Bool {
+  (first, second, gap) = (paper_of(a), paper_of(b), least_width(direction, job.gaps))
+  (first.low(direction) == second.low(direction)
+      and first.high(direction) == second.high(direction))
+    or first.high(direction) + gap <= second.low(direction)
+    or second.high(direction) + gap <= first.low(direction)
+}
+
+proof fn grid_is_in_step(job: Job, block: Block, a: Placement, b: Placement) {
+  require block.has(job, a), block.has(job, b)
+  claim are_in_step(job, a, b, :vertical) and are_in_step(job, a, b, :horizontal)
+}
+
+proof fn copy_is_in_region(job: Job, region: Rect, one: Placement) {
+  require grid_in(job, region).has(job, one)
+  claim is_tile_in(region, one, job.gaps)
+}
+
+// Any two of its copies are in different columns or rows, and there's a lane after the earlier one.
+proof fn grid_is_not_locked(job: Job, block: Block, group: [Placement]) {
+  require every one in group { block.has(job, one) }
+  claim not are_locked(group, job.gaps)
+
+  if group.first_where(one => paper_of(one) != paper_of(group[0])) is some(other) {
+    spec direction: Direction = if other.x != group[0].x { :vertical } else { :horizontal }
+    spec is_earlier = paper_of(other).low(direction) < paper_of(group[0]).low(direction)
+    spec earlier = if is_earlier { other } else { group[0] }
+    prove every one in group { are_in_step(job, earlier, one, direction) } by {
+      grid_is_in_step(job, block, earlier, one)
+    }
+
+    grid_is_in_step(job, block, group[0], other)
+    prove Lane { direction, position: paper_of(earlier).high(direction) }.divides(group, job.gaps)
+  }
+}
+
+spec fn are_grids_in(job: Job, blocks: [Block], regions: [Rect]) -> Bool {
+  every block in blocks {
+    any region in regions { block == grid_in(job, region) }
+  }
+}
+
+proof fn grids_can_be_guillotined(pattern: Pattern, division: Division) {
+  spec job = pattern.job
+  spec regions = division.regions
+
+  require are_grids_in(job, pattern.blocks, regions)
+
+  claim if can_be_parted(regions) { pattern.can_be_guillotined() }
+
+  if not can_be_parted(regions) { return }
+  copies_are_in_blocks(job, pattern.blocks)
+  prove every one in pattern.placements() {
+    any region in regions {
+      grid_in(job, region).has(job, one) and is_tile_in(region, one, job.gaps)
+    }
+  } by {
+    if regions.first_where(region => grid_in(job, region).has(job, one)) is some(region) {
+      copy_is_in_region(job, region, one)
+    }
+  }
+
+  prove every among: Arrangement {
+    if are_among(among.copies, pattern.placements()) { not are_locked(among.copies, job.gaps) }
+  } by {
+    spec group = Group { copies: among.copies, gaps: job.gaps }
+    prove group.is_spread_over(regions)
+    if regions.first_where(region => group.is_in(region)) is some(region) {
+      grid_is_not_locked(job, grid_in(job, region), group.copies)
+    }
+  }
+}
+
+// Where a lane lies in a mirror image.
+spec fn mirrored_lane(job: Job, mirror: Mirror, lane: Lane) -> Lane {
+  (sheet, margins) = (job.sheet, job.margins)
+  end = lane.position + least_width(lane.direction, job.gaps)
+  if lane.direction == :vertical and mirror != :top_bottom {
+    Lane { ..lane, position: margins.left + sheet.width - margins.right - end }
+  } else if lane.direction == :horizontal and mirror != :left_right {
+    Lane { ..lane, position: margins.top + sheet.height - margins.bottom - end }
+  } else {
+    lane
+  }
+}
+
+proof fn reflection_is_locked(job: Job, mirror: Mirror, group: [Placement], images: [Placement]) {
+  require are_locked(group, job.gaps)
+  require are_reflected(job, mirror, group, images), are_reflected(job, mirror, images, group)
+  claim are_locked(images, job.gaps)
+
+  prove every lane: Lane { not lane.divides(images, job.gaps) } by {
+    prove not mirrored_lane(job, mirror, lane).divides(group, job.gaps)
+  }
+}
+
+proof fn images_can_be_guillotined(
+  job: Job,
+  mirror: Mirror,
+  copies: [Placement],
+  images: [Placement],
+) {
+  require are_reflected(job, mirror, images, copies)
+  claim if can_be_guillotined(copies, job.gaps) { can_be_guillotined(images, job.gaps) }
+
+  prove every group: Arrangement {
+    if are_among(group.copies, images) and are_locked(group.copies, job.gaps) {
+      not can_be_guillotined(copies, job.gaps)
+    }
+  } by {
+    spec originals = Arrangement {
+      copies: copies.filter(one => group.copies.any(image => job.reflects(mirror, image, one))),
+    }
+
+    reflection_is_locked(job, mirror, group.copies, originals.copies)
+    prove are_among(originals.copies, copies)
+  }
+}
