@@ -82,9 +82,7 @@ fn strips_of(pieces: [Piece], direction: Direction, gaps: Gaps) -> List<Piece> {
   for at, piece in pieces {
     invariant are_strips_of(strips, pieces[..at], direction, gaps)
 
-    more = piece.strips(direction, gaps)
-    proof strips_join(strips, more, pieces, at, direction, gaps)
-    strips.append(more)
+    strips.append(piece.strips(direction, gaps))
   }
 
   strips
@@ -132,7 +130,8 @@ fn first_strip(whole: Outline, copies: [Placement], direction: Direction, gaps: 
   while count < copies.size and low_edge(copies[count], direction) < high + gap {
     invariant 1 <= count <= copies.size and high <= whole.paper().high(direction)
     invariant every one in copies[..count] { paper_of(one).high(direction) <= high }
-    invariant any one in copies[..count] { paper_of(one).high(direction) == high }
+
+    // No lane starts inside the strip so far.
     invariant every position in paper_of(copies[0]).low(direction) + 1..high {
       is_blocked(Lane { direction, position }, copies[..count], gaps)
     }

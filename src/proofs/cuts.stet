@@ -58,11 +58,7 @@ proof fn piece_stays_whole(job: Job, made: [Cut], more: [Cut], piece: Paper) {
   decreases more.size
   claim pieces_after(job, made + more).has(piece)
 
-  if more.size > 0 {
-    piece_is_cut(job, made, more[0], piece)
-    piece_stays_whole(job, made + [more[0]], more[1..], piece)
-    prove made + [more[0]] + more[1..] == made + more
-  }
+  if more.size > 0 { piece_stays_whole(job, made + [more[0]], more[1..], piece) }
 }
 
 // What a cut leaves of a piece around this position.
@@ -90,7 +86,6 @@ proof fn part_is_freed(
     spec rest = side_with(part.low(direction), whole, more[0])
     piece_is_cut(job, made, more[0], whole)
     part_is_freed(job, made + [more[0]], more[1..], rest, part, direction)
-    prove made + [more[0]] + more[1..] == made + more
   }
 }
 
@@ -105,7 +100,6 @@ proof fn cut_still_crosses(job: Job, made: [Cut], more: [Cut], whole: Paper, las
   claim any piece in pieces_after(job, made + more) { piece.is_crossed_by(last) }
 
   if more.size > 0 {
-    piece_is_cut(job, made, more[0], whole)
     cut_still_crosses(
       job,
       made + [more[0]],
@@ -113,7 +107,6 @@ proof fn cut_still_crosses(job: Job, made: [Cut], more: [Cut], whole: Paper, las
       side_with(last.position, whole, more[0]),
       last,
     )
-    prove made + [more[0]] + more[1..] == made + more
   }
 }
 
@@ -131,12 +124,9 @@ proof fn stage_can_be_made(job: Job, made: [Cut], more: [Cut], direction: Direct
   prove every at in 0..all.size {
     any piece in pieces_after(job, all[..at]) { piece.is_crossed_by(all[at]) }
   } by {
-    if at < made.size {
-      prove all[..at] == made[..at]
-    } else if pieces_after(job, made).first_where(whole => whole.is_crossed_by(all[at]))
-        is some(whole) {
+    spec crossed = pieces_after(job, made).first_where(whole => whole.is_crossed_by(all[at]))
+    if at >= made.size and crossed is some(whole) {
       cut_still_crosses(job, made, more[..at - made.size], whole, all[at])
-      prove all[..at] == made + more[..at - made.size]
     }
   }
 }

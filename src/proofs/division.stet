@@ -8,18 +8,6 @@ proof fn trimming_keeps_parted(room: Rect, regions: [Rect], at: Int, width: Span
 
   spec after = regions.with_item_at(at, Rect { ..regions[at], width, height })
   claim if can_be_parted(regions) { can_be_parted(after) }
-
-  if not can_be_parted(regions) { return }
-  prove every group: Group {
-    if are_locked(group.copies, group.gaps) and group.is_spread_over(after) {
-      any region in after { group.is_in(region) }
-    }
-  } by {
-    prove group.is_spread_over(regions)
-    if regions.find_where(region => group.is_in(region)) is some(home) {
-      prove group.is_in(after[home])
-    }
-  }
 }
 
 // The gap before a split is a lane, so a locked group is all on one side of it.
@@ -57,12 +45,7 @@ proof fn splitting_keeps_parted(room: Rect, regions: [Rect], at: Int, cut: Cut) 
   } by {
     prove group.is_spread_over(regions)
     if regions.find_where(region => group.is_in(region)) is some(home) {
-      if home == at {
-        split_takes_whole_group(regions[at], cut, group)
-        prove group.is_in(after[at]) or group.is_in(after[regions.size])
-      } else {
-        prove group.is_in(after[home])
-      }
+      if home == at { split_takes_whole_group(regions[at], cut, group) }
     }
   }
 }

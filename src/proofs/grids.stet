@@ -50,11 +50,6 @@ proof fn grid_is_in_step(job: Job, block: Block, a: Placement, b: Placement) {
   claim are_in_step(job, a, b, :vertical) and are_in_step(job, a, b, :horizontal)
 }
 
-proof fn copy_is_in_region(job: Job, region: Rect, one: Placement) {
-  require grid_in(job, region).has(job, one)
-  claim is_tile_in(region, one, job.gaps)
-}
-
 // Any two of its copies are in different columns or rows, and there's a lane after the earlier one.
 proof fn grid_is_not_locked(job: Job, block: Block, group: [Placement]) {
   require every one in group { block.has(job, one) }
@@ -68,7 +63,6 @@ proof fn grid_is_not_locked(job: Job, block: Block, group: [Placement]) {
       grid_is_in_step(job, block, earlier, one)
     }
 
-    grid_is_in_step(job, block, group[0], other)
     prove Lane { direction, position: paper_of(earlier).high(direction) }.divides(group, job.gaps)
   }
 }
@@ -92,10 +86,6 @@ proof fn grids_can_be_guillotined(pattern: Pattern, division: Division) {
   prove every one in pattern.placements() {
     any region in regions {
       grid_in(job, region).has(job, one) and is_tile_in(region, one, job.gaps)
-    }
-  } by {
-    if regions.first_where(region => grid_in(job, region).has(job, one)) is some(region) {
-      copy_is_in_region(job, region, one)
     }
   }
 
@@ -152,6 +142,5 @@ proof fn images_can_be_guillotined(
     }
 
     reflection_is_locked(job, mirror, group.copies, originals.copies)
-    prove are_among(originals.copies, copies)
   }
 }

@@ -84,21 +84,6 @@ spec fn are_strips_of(strips: [Piece], pieces: [Piece], direction: Direction, ga
     }
 }
 
-proof fn strips_join(
-  strips: [Piece],
-  more: [Piece],
-  pieces: [Piece],
-  at: Int,
-  direction: Direction,
-  gaps: Gaps,
-) {
-  require are_sound(pieces), 0 <= at < pieces.size
-  require are_strips_of(strips, pieces[..at], direction, gaps)
-  require are_sound(more), every strip in more { strip.is_strip_of(pieces[at], direction, gaps) }
-  require every one in pieces[at].copies { is_held(one, more) }
-  claim are_strips_of(strips + more, pieces[..at + 1], direction, gaps)
-}
-
 spec fn unfinished(strips: [Piece]) -> [Piece] { strips.filter(strip => not strip.is_finished()) }
 
 // What's known of the pieces that a stage in this direction leaves.
