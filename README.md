@@ -1,5 +1,5 @@
 # sheetfit
-Fits as many copies of one rectangle as it can into a larger one, such as labels on a sheet or cartons on a pallet. It mixes upright and turned copies in blocks and pinwheels, and says how far the result could be from the maximum.
+Fits as many copies of one rectangle as it can into a larger one, such as labels on a sheet or cartons on a pallet. It mixes upright and turned copies in blocks and pinwheels, and says how far the result could be from the maximum. It can also keep to patterns that a guillotine can cut, and list the cuts.
 
 Add it to a program with `stet add PATH/TO/THIS/FOLDER local/sheetfit`.
 
@@ -33,6 +33,7 @@ Lengths are whole numbers up to 1,000,000,000, all in one unit. For fractions, p
 | `margins` | Empty strips at the `left`, `right`, `top` and `bottom` | 0 |
 | `gaps` | The least `horizontal` space between copies side by side, and `vertical` space between one and another below it | 0 |
 | `may_turn` | Whether a copy may be turned by a right angle | `true` |
+| `cutting` | How the sheet will be cut: `:free`, `:guillotine` or `:two_stages`. See [Cutting](#cutting) | `:free` |
 
 ## The answer
 | | |
@@ -48,36 +49,90 @@ Lengths are whole numbers up to 1,000,000,000, all in one unit. For fractions, p
 | `pattern.blocks` | The same copies as plain grids, each with its `columns` and `rows`, for when there are too many to list |
 | `pattern.copy_at(block, column, row)` | One copy. `block` is an index into `pattern.blocks`, and all three count from 0. One that's out of range panics |
 | `pattern.mirrored(:left_right)` | One mirror image. The others are `:top_bottom` and `:both` |
+| `pattern.cuts()` | Each cut's `stage`, `direction`, `position`, `start` and `end`, or none if a guillotine can't cut the pattern |
 
 A pattern that isn't called optimal may still be the best there is. But a few sheets do have a better arrangement than any that's made of splits and pinwheels. For 7 by 3 in 43 by 26 it finds 52 copies, and its bound of 53 can be reached.
 
 The bound, and so "optimal", is for copies whose sides are parallel to the sheet's. Four squares of 100 are optimal on a square sheet of 271, though five fit if one is tilted.
 
+## Cutting
+A guillotine, like a panel saw, only cuts right across a piece. A *lane* is an empty strip that runs straight across a piece, with copies on both sides, and is at least as wide as the gap. A pattern can be guillotined if lanes divide it, piece by piece, down to single copies.
+
+| `cutting` | The pattern | It's the best of its kind | The labels above |
+|-|-|-|-|
+| `:free` | May be any shape, so it may have no list of cuts | If `is_optimal()` | 41 |
+| `:guillotine` | Can be guillotined. It takes more than two stages only if that gives more copies | If `ran_out` is false | 40 |
+| `:two_stages` | Is cut into strips, which are then crosscut, with nothing left to trim | Always, with any budget and at any size | 39 |
+
+The upper bound is the same all three ways, and covers every arrangement. So the best guillotine pattern may not be called optimal. **To tell that it's the best, look at `ran_out`: if that's false, no pattern that can be guillotined has more copies.**
+
+```stet
+import local/sheetfit { Dimensions, Job, fit }
+
+fn main() {
+  answer = fit(Job {
+    sheet: Dimensions { width: 5, height: 5 },
+    item: Dimensions { width: 3, height: 2 },
+    cutting: :guillotine,
+  })
+
+  verdict = if answer.ran_out { "more may fit" } else { "the best for a guillotine" }
+  Console.print("{answer.pattern.count()} copies, {verdict}")
+  cuts = answer.pattern.cuts() else panic("a guillotine job always has its cuts")
+  for cut in cuts {
+    Console.print("stage {cut.stage}: {cut.direction} at {cut.position}, {cut.start} to {cut.end}")
+  }
+}
+```
+```text
+3 copies, the best for a guillotine
+stage 1: vertical at 3, 0 to 5
+stage 2: horizontal at 2, 0 to 3
+stage 2: horizontal at 3, 3 to 5
+stage 2: horizontal at 4, 0 to 3
+```
+
+Any pattern or mirror image gives its cuts, whatever its job. One that can't be guillotined gives none, and an empty one gives an empty list.
+- Cutting starts from the whole sheet, margins included. It goes in stages from 1, vertical and horizontal by turns, until each copy is a piece of exactly its own size.
+- In a stage, each piece that holds a copy is cut along both sides of every lane that runs that way, and along the outer edges of its outermost copies. Every cut touches a copy, has no width, and runs right across its piece.
+- The first stage goes whichever way takes fewer stages, then fewer cuts, and then vertically.
+- A vertical cut is at x = `position`, from y = `start` to y = `end`, and a horizontal one is the other way round. All are measured from the sheet's top left corner.
+- The list is sorted by stage, then position, then start, so cuts that can be made in one stroke come together.
+
+Listing the cuts isn't charged to the budget. It needs memory for every copy, and 100,000 take about 30 ms, well inside the limit of a second.
+
 ## The budget
 `fit(job, budget: 1_000_000)` limits the search to that many steps, and the same call always gives the same answer. A step takes a nanosecond or two, and pays for about one byte of memory. So the default of 200,000,000 takes about half a second if it's all used, or nearer a second on the worst jobs, and up to 200 MB. A larger budget never gives fewer copies, but nothing else limits memory, so a huge budget on a large sheet can use it all.
 
-Jobs of up to a hundred copies mostly take a millisecond or less, and nearly all are proven optimal. With thousands of copies the default often runs out, typically within 0.1% of the bound. On long, thin items the search can fall much further short, so `fit` also tries corner patterns.
+Jobs of up to a hundred copies mostly take a millisecond or less, and nearly all are proven optimal. With thousands of copies the default often runs out, typically within 0.1% of the bound. On long, thin items the search can fall much further short, so for a free job `fit` also tries corner patterns.
 
-A *corner pattern* is four plain grids, one in each corner inside the margins, upright and turned by turns as you go round. Any of them may be empty. **With the default budget or more, a job that allows turning, and whose upper bound is at most 5,000, gets at least as many copies as its best corner pattern.** For 1296 by 8 in 2440 by 2440, that's all 572, where the search alone finds 448. This work isn't charged to the budget. It's done after the search, if that fell short of the bound, and takes microseconds for long strips, and up to about 0.1 s for 5,000 nearly square items. With a smaller budget or a larger bound it's left out, so look at `shortfall()` when `ran_out` is true.
+A *corner pattern* is four plain grids, one in each corner inside the margins, upright and turned by turns as you go round. Any of them may be empty. **With the default budget or more, a free job that allows turning, and whose upper bound is at most 5,000, gets at least as many copies as its best corner pattern.** For 1296 by 8 in 2440 by 2440, that's all 572, where the search alone finds 448. This work isn't charged to the budget. It's done after the search, if that fell short of the bound, and takes microseconds for long strips, and up to about 0.1 s for 5,000 nearly square items. With a smaller budget or a larger bound it's left out, so look at `shortfall()` when `ran_out` is true.
 
 The upper bound, and the best split into two plain grids, are worked out even with a budget of 0. They take microseconds, or about 10 ms at the largest sizes. Nor is the budget charged for turning what the search found into a pattern, so that's kept even if the budget runs out.
 
 ## What's proved
 These hold for every job and budget:
-- `fit` always ends, and neither it nor any method of its answer panics. That leaves out running out of memory, as `copies()` can on a huge pattern, and a caller's own mistakes: a length or a budget that's out of range, or a block, a column or a row that isn't in the pattern.
+- `fit` always ends, and neither it nor any method of its answer panics. That leaves out running out of memory, as `copies()` and `cuts()` can on a huge pattern, and a caller's own mistakes: a length or a budget that's out of range, or a block, a column or a row that isn't in the pattern.
 - Each copy has the item's size, is inside the margins, is turned only if that's allowed, and keeps the gaps from every other. That's so for the copies that `copy_at` gives, however many there are. `copies()` lists exactly those, and there are as many as `count()` says.
 - The count is at least that of a plain grid in each allowed orientation, and of any two such grids side by side or one below the other.
-- No corner pattern has more copies, if the job allows turning, the budget is at least the default and the bound is at most 5,000.
+- No corner pattern has more copies, if the job is free and allows turning, the budget is at least the default and the bound is at most 5,000.
 - If a plain grid holds as many copies, the pattern is a plain grid. It's the upright one if that holds as many.
 - No arrangement has more copies than `upper_bound`. That covers every arrangement at whole-number positions with sides parallel to the sheet's, and not only those that the search tries.
 - `is_optimal()` is true exactly when the count equals the bound, and `shortfall()` is their difference, which is never negative.
 - Each mirror image has the reflection of every copy and no others, and keeps the same margins and gaps. `mirror_images()` has them in the order above.
+- `cuts()` gives a list exactly when the pattern can be guillotined. The proof takes that to mean that every group of two or more copies has a lane between them.
+- If the cuts are made in order, each runs right across one piece, none passes through a copy, and every copy ends up as a piece of exactly its size. The list is sorted as above, and has no cut twice.
+- A guillotine or two-stage job's pattern can be guillotined, and so can each mirror image, so they all have a list of cuts.
+- A two-stage job takes no steps, and never runs out.
 - `steps` is never more than the budget, and all of a call's searching draws on that one budget. The bound, the two grids and the corner patterns aren't part of the search.
 - The search only replaces a piece's cut with one whose parts hold at least as many copies, by their counts at that time.
 - The search pays a step in advance for each piece that it visits, and for each split, pinwheel and edge of a pinwheel that it tries. The proof counts those where the loops call `count_try`, so a new loop has to call it too. What's charged for building the tables, and for each piece's bound, is only tested.
 
 These are only tested:
-- A search that doesn't run out finds as many copies as trying every split and pinwheel does, and matches well-known pallet results. The proofs would allow one that found nothing.
+- A free job's search that doesn't run out finds as many copies as trying every split and pinwheel does, and matches well-known pallet results. The proofs would allow one that found nothing.
+- A guillotine job that doesn't run out has as many copies as trying every split gives, and takes more than two stages only if that beats every two-stage pattern.
+- A two-stage job's cuts take two stages at most, and no other choice of strips has more copies.
+- The list has just the cuts that are described under "Cutting", each in its stage, and starts the better way.
 - The search stops after the sweep in which its count meets the bound, and a budget above the default is really used.
 - A program that imports the package can't pair a block with a job, as that doesn't compile.
 - A larger budget never gives fewer copies, and the search's counts match what's laid out.
@@ -86,9 +141,9 @@ These are only tested:
 - A call allocates at most 1.25 bytes for each step, and a few KB more, on jobs of each shape with budgets of up to a few million.
 - The bound is tight for nearly all small jobs, and never looser than the area.
 - A plain grid starts at the top left margins.
-- The largest jobs finish in time with the default budget, including the work that isn't charged. The figures for time and memory under "The budget" were measured by hand.
+- The largest jobs finish in time with the default budget, all three ways, including the work that isn't charged, and 100,000 copies get their cuts within a second. The figures for time and memory under "The budget" were measured by hand.
 
 The proofs that nothing panics or loops forever rest on the package's claims, so many of its indexes and sums are still checked at run time. For the same reason, `stet add` reports a loop that the claims "may rule out", and a program's own `must not panic` or `must terminate` doesn't accept calls to the package. `must only panic explicitly` does.
 
 ## How it works
-A copy and its gaps make a tile (src/tiles.stet). The search cuts only at positions that sums of the tiles' sides can reach (src/axis.stet), and fills a table with the best split or five-block pinwheel for each size of piece (src/search.stet). The best corner pattern comes from trying each length for its four grids, and working out their thickness (src/corners.stet). The bound rescales the item to remove slack (src/bound.stet), and then counts marked diagonals (src/stripes.stet). The rules that the proofs refer to are in src/job.stet, and the longer proofs are in src/proofs/.
+A copy and its gaps make a tile (src/tiles.stet). The search cuts only at positions that sums of the tiles' sides can reach (src/axis.stet), and fills a table with the best split or five-block pinwheel for each size of piece (src/search.stet). For a guillotine it leaves out the pinwheels, and for two stages it only needs the best two grids (src/two_grids.stet). The cuts come from sorting each piece's copies and looking for lanes between them (src/cuts.stet). The best corner pattern comes from trying each length for its four grids, and working out their thickness (src/corners.stet). The bound rescales the item to remove slack (src/bound.stet), and then counts marked diagonals (src/stripes.stet). The rules that the proofs refer to are in src/job.stet and src/guillotine.stet, and the longer proofs are in src/proofs/.

@@ -6,8 +6,8 @@
 part proofs/cuts, proofs/lanes
 
 import ./guillotine {
-  Lane, Paper, are_among, are_locked, are_sorted, can_be_made, free_the_copies, pieces_after,
-  can_be_guillotined, least_width, paper_of,
+  Lane, Paper, are_among, are_locked, are_sorted, can_be_guillotined, can_be_made, free_the_copies,
+  least_width, paper_of, pieces_after,
 }
 import ./job { Arrangement, Cut, Direction, Gaps, Job, Length, Placement, max_length }
 

@@ -66,6 +66,18 @@ test "a guillotine gets no pinwheel or corner pattern" {
   expect answer.pattern.count() == count and stages_to_cut(answer) == 2
 }
 
+test "the README's three copies are the best for a guillotine, and take four cuts" {
+  answer = fit_for(:guillotine, bare(5, 5, 3, 2))
+  cuts = answer.pattern.cuts() else never
+  expect answer.pattern.count() == 3 and not answer.ran_out
+  expect cuts.map(cut => (cut.stage, cut.direction, cut.position, cut.start, cut.end)) == [
+    (1, :vertical, 3, 0, 5),
+    (2, :horizontal, 2, 0, 3),
+    (2, :horizontal, 3, 3, 5),
+    (2, :horizontal, 4, 0, 3),
+  ]
+}
+
 test "a guillotine's pattern is optimal if it meets the bound" {
   answer = fit_for(:guillotine, bare(7000, 10_000, 614, 218))
   expect answer.pattern.count() == 521 and answer.is_optimal() and stages_to_cut(answer) > 2
