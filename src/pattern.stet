@@ -5,7 +5,7 @@ part proofs/grids, proofs/pattern
 import ./cuts { cuts_for }
 import ./division { Division, Group, can_be_parted, is_tile_in }
 import ./guillotine { Lane, are_among, are_locked, can_be_guillotined, least_width, paper_of }
-import ./job { Arrangement, Cut, Direction, Job, Mirror, Placement }
+import ./job { Arrangement, Cut, Direction, Job, Length, Mirror, Placement }
 import ./tiles { Rect, Span, room_of, tile_of, tiles_of }
 
 // A plain grid of copies that are exactly the job's gaps apart. Its top left copy is at (x, y).
@@ -173,6 +173,54 @@ fn Block.mirrored(self, job: Job, mirror: Mirror) -> Block {
     :top_bottom => Block { ..self, y: room.y + below }
     :both => Block { ..self, x: room.x + to_right, y: room.y + below }
   }
+}
+
+// Moves the copies as a whole, as near to the middle of the sheet as the margins allow.
+pub fn Pattern.centered(self) -> Pattern {
+  outline = @outline() else return self
+  (sheet, margins) = (@job.sheet, @job.margins)
+  across = shift_to_middle(outline.left, sheet.width - outline.right, margins.left, margins.right)
+  down = shift_to_middle(outline.top, sheet.height - outline.bottom, margins.top, margins.bottom)
+  Pattern { job: @job, blocks: @blocks.map(block => block.moved(across, down)) }
+}
+
+data Outline { left: Length, right: Length, top: Length, bottom: Length }
+
+// The smallest rectangle around all of the copies, or none if there aren't any.
+fn Pattern.outline(self) -> Outline? {
+  var outline = (try @blocks.first()).outline(@job)
+  for block in @blocks {
+    other = block.outline(@job)
+    outline = Outline {
+      left: min(outline.left, other.left),
+      right: max(outline.right, other.right),
+      top: min(outline.top, other.top),
+      bottom: max(outline.bottom, other.bottom),
+    }
+  }
+
+  outline
+}
+
+fn Block.outline(self, job: Job) -> Outline {
+  last = @copy_at(job, @columns - 1, @rows - 1)
+  Outline { left: @x, right: last.x + last.width, top: @y, bottom: last.y + last.height }
+}
+
+// How far to move something that has these spaces before and after it, to even them out without
+// entering a margin. An odd unit goes after it.
+fn shift_to_middle(
+  before: Length,
+  after: Length,
+  margin_before: Length,
+  margin_after: Length,
+) -> Int {
+  space = before + after
+  (space / 2).clamp(margin_before, space - margin_after) - before
+}
+
+fn Block.moved(self, across: Int, down: Int) -> Block {
+  Block { ..self, x: @x + across, y: @y + down }
 }
 
 // The rest of this file is for the claims.

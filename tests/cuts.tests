@@ -2,15 +2,7 @@ import random
 import sheetfit { Cut, Gaps, Job, Margins, Placement, fit }
 import /src/cuts { cuts_for }
 import ./helpers { are_apart, bare, mixed_job, small_job }
-import ./knife { expect_cuts_free_the_copies, slow_cuts, stages_of }
-
-fn vertical(stage: Int, x: Int, start: Int, end: Int) -> Cut {
-  Cut { stage, direction: :vertical, position: x, start, end }
-}
-
-fn horizontal(stage: Int, y: Int, start: Int, end: Int) -> Cut {
-  Cut { stage, direction: :horizontal, position: y, start, end }
-}
+import ./knife { expect_cuts_free_the_copies, horizontal, slow_cuts, stages_of, vertical }
 
 fn cuts_of(job: Job) -> List<Cut> { fit(job).pattern.cuts() else panic("there's no list") }
 

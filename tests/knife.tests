@@ -2,6 +2,14 @@
 
 import sheetfit { Cut, Direction, Job, Pattern, Placement }
 
+pub fn vertical(stage: Int, x: Int, start: Int, end: Int) -> Cut {
+  Cut { stage, direction: :vertical, position: x, start, end }
+}
+
+pub fn horizontal(stage: Int, y: Int, start: Int, end: Int) -> Cut {
+  Cut { stage, direction: :horizontal, position: y, start, end }
+}
+
 data Paper { left: Int, right: Int, top: Int, bottom: Int }
 
 fn paper_of(one: Placement) -> Paper {
