@@ -8,6 +8,9 @@ const time_limit = 30s
 // This limit is the one that the README promises, for up to about 100,000 copies.
 const time_limit_for_cuts = 1s
 
+// Centering takes microseconds, and would take years if it went through the most copies one by one.
+const time_limit_for_centering = 1s
+
 fn job_of(width: Int, height: Int, item_width: Int, item_height: Int) -> Job {
   Job {
     sheet: Dimensions { width, height },
@@ -22,9 +25,18 @@ fn is_answered_in_time(name: Str, job: Job) -> Bool {
   count = answer.pattern.count()
   Console.print("{name}: {count} copies, {answer.shortfall()} short, {answer.steps} steps, {took}")
   if took > time_limit or answer.steps > default_budget { return false }
+  if not is_centered_in_time(answer.pattern) { return false }
   if count > 1_000_000 { return true }
 
   answer.pattern.copies().size == count and is_cut_in_time(answer.pattern)
+}
+
+fn is_centered_in_time(pattern: Pattern) -> Bool {
+  start = Clock.monotonic()
+  centered = pattern.centered()
+  took = Clock.monotonic() - start
+  Console.print("  {centered.blocks.size} blocks centered, {took}")
+  took <= time_limit_for_centering and centered.count() == pattern.count()
 }
 
 fn is_cut_in_time(pattern: Pattern) -> Bool {

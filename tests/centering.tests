@@ -1,6 +1,6 @@
-import sheetfit { Gaps, Job, Margins, Mirror, Pattern, fit }
-import ./helpers { bare }
-import ./knife { horizontal, stages_of, vertical }
+import sheetfit { Cutting, Gaps, Job, Margins, Mirror, Pattern, Placement, fit }
+import ./helpers { bare, expect_valid, mixed_job, small_job }
+import ./knife { expect_cuts_free_the_copies, horizontal, slow_cuts, stages_of, vertical }
 
 fn copy_corners(pattern: Pattern) -> List<(Int, Int)> {
   pattern.copies().map(one => (one.x, one.y))
@@ -92,4 +92,59 @@ test "too many copies to list are centered at once" {
 test "a copy that fills the sheet stays put, and an empty pattern stays empty" {
   expect copy_corners(fit(bare(30, 20, 30, 20)).pattern.centered()) == [(0, 0)]
   expect fit(bare(30, 20, 31, 20)).pattern.centered().blocks.is_empty()
+}
+
+// Tries every place inside the margins. A tie goes to the first, which has the odd unit after it.
+fn slow_centered(job: Job, copies: [Placement]) -> List<Placement> {
+  if copies.is_empty() { return [] }
+
+  (sheet, margins) = (job.sheet, job.margins)
+  xs = copies.flat_map(one => [one.x, one.x + one.width])
+  ys = copies.flat_map(one => [one.y, one.y + one.height])
+  across = best_shift(xs, sheet.width, margins.left, margins.right)
+  down = best_shift(ys, sheet.height, margins.top, margins.bottom)
+  copies.map(one => Placement { ..one, x: one.x + across, y: one.y + down })
+}
+
+fn best_shift(edges: [Int], length: Int, margin_before: Int, margin_after: Int) -> Int {
+  (low, high) = (edges.min() else never, edges.max() else never)
+  var allowed = List<Int>()
+  for shift in -length..=length {
+    if low + shift >= margin_before and high + shift <= length - margin_after {
+      allowed.push(shift)
+    }
+  }
+
+  allowed.min_by(shift => ((low + shift) - (length - high - shift)).abs()) else never
+}
+
+test "a pattern and its mirror images move to the best place that the margins allow" (seed: u64) {
+  job = each(small_job(seed), mixed_job(seed))
+  answer = fit(job)
+  for pattern in [answer.pattern] + answer.mirror_images() {
+    centered = pattern.centered()
+    expect centered.job == job and centered.copies() == slow_centered(job, pattern.copies())
+    expect centered.centered().blocks == centered.blocks
+  }
+}
+
+test "a centered pattern is a pattern like any other" (
+  seed: u64,
+  cutting: Cutting,
+  mirror: Mirror,
+) {
+  job = Job { ..each(small_job(seed), mixed_job(seed)), cutting }
+  centered = fit(job).pattern.centered()
+  for pattern in [centered, centered.mirrored(mirror)] {
+    expect_valid(job, pattern)
+    expect pattern.cuts() == slow_cuts(job, pattern.copies())
+    if cutting != :free { expect_cuts_free_the_copies(pattern) }
+  }
+}
+
+test "centering keeps a pattern within two stages" (seed: u64) {
+  answer = fit(Job { ..each(small_job(seed), mixed_job(seed)), cutting: :two_stages })
+  for pattern in [answer.pattern] + answer.mirror_images() {
+    expect pattern.centered().cuts() is some(cuts) and stages_of(cuts) <= 2
+  }
 }

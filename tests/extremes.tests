@@ -5,6 +5,7 @@ test "any job that the types allow gets an answer" (job: Job, budget: u16) {
   answer = fit(job, budget)
   expect answer.pattern.count() + answer.shortfall() == answer.upper_bound
   expect answer.mirror_images().all(image => image.count() == answer.pattern.count())
+  expect answer.pattern.centered().count() == answer.pattern.count()
   if answer.pattern.count() <= 200 { expect_valid(job, answer.pattern) }
 }
 
@@ -19,6 +20,7 @@ test "lengths at the ends of their range don't overflow" {
   answer = fit(job, budget: 100_000)
   expect answer.pattern.count() + answer.shortfall() == answer.upper_bound
   expect answer.mirror_images().all(image => image.count() == answer.pattern.count())
+  expect answer.pattern.centered().count() == answer.pattern.count()
 }
 
 test "a finer unit gives the same count" (seed: u64) {
