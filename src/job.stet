@@ -221,3 +221,19 @@ pub spec fn Job.reflects(self, mirror: Mirror, one: Placement, image: Placement)
     and image.x == (if mirror == :top_bottom { one.x } else { @margins.left + to_right })
     and image.y == (if mirror == :left_right { one.y } else { @margins.top + below })
 }
+
+pub spec fn Placement.is_moved_to(self, other: Placement, across: Int, down: Int) -> Bool {
+  (other.width, other.height, other.is_turned) == (@width, @height, @is_turned)
+    and other.x == @x + across
+    and other.y == @y + down
+}
+
+pub spec fn are_moved_by(copies: [Placement], moved: [Placement], across: Int, down: Int) -> Bool {
+  moved.size == copies.size and every at, one in copies { one.is_moved_to(moved[at], across, down) }
+}
+
+// Rule 17: these are the same copies in the same order, and each has moved just as the first has.
+pub spec fn are_moved_together(copies: [Placement], moved: [Placement]) -> Bool {
+  if copies.is_empty() or moved.is_empty() { return copies.size == moved.size }
+  are_moved_by(copies, moved, moved[0].x - copies[0].x, moved[0].y - copies[0].y)
+}

@@ -1,11 +1,14 @@
 // A pattern is a list of plain grids, so it stays small however many copies it has.
 
-part proofs/grids, proofs/pattern
+part proofs/centering, proofs/grids, proofs/pattern
 
 import ./cuts { cuts_for }
 import ./division { Division, Group, can_be_parted, is_tile_in }
 import ./guillotine { Lane, are_among, are_locked, can_be_guillotined, least_width, paper_of }
-import ./job { Arrangement, Cut, Direction, Job, Length, Mirror, Placement }
+import ./job {
+  Arrangement, Cut, Direction, Job, Length, Mirror, Placement, are_moved_by, are_moved_together,
+  max_length,
+}
 import ./tiles { Rect, Span, room_of, tile_of, tiles_of }
 
 // A plain grid of copies that are exactly the job's gaps apart. Its top left copy is at (x, y).
@@ -29,6 +32,7 @@ fn Block.copy_at(self, job: Job, column: Int, row: Int) -> Placement {
 
 pub type Pattern { pub readonly job: Job, pub readonly blocks: List<Block> }
   claim every block in @blocks { block.is_in(@job, room_of(@job)) }
+  claim every block in @blocks { block.columns > 0 and block.rows > 0 }
   claim every i in 0..@blocks.size {
     every j in 0..i { @blocks[i].avoids(@job, @blocks[j]) }
   }
@@ -177,17 +181,25 @@ fn Block.mirrored(self, job: Job, mirror: Mirror) -> Block {
 
 // Moves the copies as a whole, as near to the middle of the sheet as the margins allow.
 pub fn Pattern.centered(self) -> Pattern {
+  claim result.job == @job and result.size() == @size()
+  claim are_moved_together(@placements(), result.placements())
+
   outline = @outline() else return self
   (sheet, margins) = (@job.sheet, @job.margins)
   across = shift_to_middle(outline.left, sheet.width - outline.right, margins.left, margins.right)
   down = shift_to_middle(outline.top, sheet.height - outline.bottom, margins.top, margins.bottom)
-  Pattern { job: @job, blocks: @blocks.map(block => block.moved(across, down)) }
+  centered = Pattern { job: @job, blocks: @blocks.map(block => block.moved(across, down)) }
+  proof blocks_are_moved(@job, @blocks, centered.blocks, across, down)
+  centered
 }
 
 data Outline { left: Length, right: Length, top: Length, bottom: Length }
 
 // The smallest rectangle around all of the copies, or none if there aren't any.
 fn Pattern.outline(self) -> Outline? {
+  claim (result is none) == @blocks.is_empty()
+  claim if result is some(outline) { outline.is_around(@job, @blocks) }
+
   var outline = (try @blocks.first()).outline(@job)
   for block in @blocks {
     other = block.outline(@job)
@@ -203,6 +215,8 @@ fn Pattern.outline(self) -> Outline? {
 }
 
 fn Block.outline(self, job: Job) -> Outline {
+  proved require @is_in(job, room_of(job)), @columns > 0, @rows > 0
+
   last = @copy_at(job, @columns - 1, @rows - 1)
   Outline { left: @x, right: last.x + last.width, top: @y, bottom: last.y + last.height }
 }
@@ -215,11 +229,15 @@ fn shift_to_middle(
   margin_before: Length,
   margin_after: Length,
 ) -> Int {
+  proved require margin_before <= before, margin_after <= after
+
   space = before + after
   (space / 2).clamp(margin_before, space - margin_after) - before
 }
 
 fn Block.moved(self, across: Int, down: Int) -> Block {
+  proved require 0 <= @x + across <= max_length, 0 <= @y + down <= max_length
+
   Block { ..self, x: @x + across, y: @y + down }
 }
 
