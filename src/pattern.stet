@@ -7,7 +7,7 @@ import ./division { Division, Group, can_be_parted, is_tile_in }
 import ./guillotine { Lane, are_among, are_locked, can_be_guillotined, least_width, paper_of }
 import ./job {
   Arrangement, Cut, Direction, Job, Length, Mirror, Placement, are_moved_by, are_moved_together,
-  max_length,
+  evens_out, max_length,
 }
 import ./tiles { Rect, Span, room_of, tile_of, tiles_of }
 
@@ -183,14 +183,14 @@ fn Block.mirrored(self, job: Job, mirror: Mirror) -> Block {
 pub fn Pattern.centered(self) -> Pattern {
   claim result.job == @job and result.size() == @size()
   claim are_moved_together(@placements(), result.placements())
+  claim @job.centers(result.placements())
+  claim if @job.centers(@placements()) { result == self }
 
   outline = @outline() else return self
   (sheet, margins) = (@job.sheet, @job.margins)
   across = shift_to_middle(outline.left, sheet.width - outline.right, margins.left, margins.right)
   down = shift_to_middle(outline.top, sheet.height - outline.bottom, margins.top, margins.bottom)
-  centered = Pattern { job: @job, blocks: @blocks.map(block => block.moved(across, down)) }
-  proof blocks_are_moved(@job, @blocks, centered.blocks, across, down)
-  centered
+  @moved(across, down)
 }
 
 data Outline { left: Length, right: Length, top: Length, bottom: Length }
@@ -198,7 +198,8 @@ data Outline { left: Length, right: Length, top: Length, bottom: Length }
 // The smallest rectangle around all of the copies, or none if there aren't any.
 fn Pattern.outline(self) -> Outline? {
   claim (result is none) == @blocks.is_empty()
-  claim if result is some(outline) { outline.is_around(@job, @blocks) }
+  claim if result is some(outline) { outline.is_around(@placements()) }
+  claim if result is some(outline) { outline.is_around_blocks(@job, @blocks) }
 
   var outline = (try @blocks.first()).outline(@job)
   for block in @blocks {
@@ -211,6 +212,7 @@ fn Pattern.outline(self) -> Outline? {
     }
   }
 
+  proof outline_is_around_copies(self, outline)
   outline
 }
 
@@ -230,9 +232,21 @@ fn shift_to_middle(
   margin_after: Length,
 ) -> Int {
   proved require margin_before <= before, margin_after <= after
+  claim result == 0 or evens_out(before, after, result)
 
   space = before + after
   (space / 2).clamp(margin_before, space - margin_after) - before
+}
+
+fn Pattern.moved(self, across: Int, down: Int) -> Pattern {
+  proved require every block in @blocks { block.can_move(@job, across, down) }
+  claim result.job == @job and result.size() == @size()
+  claim are_moved_by(@placements(), result.placements(), across, down)
+  claim if across == 0 and down == 0 { result == self }
+
+  moved = Pattern { job: @job, blocks: @blocks.map(block => block.moved(across, down)) }
+  proof blocks_are_moved(@job, @blocks, moved.blocks, across, down)
+  moved
 }
 
 fn Block.moved(self, across: Int, down: Int) -> Block {
@@ -301,6 +315,11 @@ pub proof fn blocks_keep_the_rules(pattern: Pattern) {
   first_blocks_keep_the_rules(pattern, pattern.blocks.size)
 }
 
+// Rule 18.
+pub proof fn centering_again_changes_nothing(pattern: Pattern) {
+  claim pattern.centered().centered() == pattern.centered()
+}
+
 // If a plain grid would hold as many copies then this is one, and it's upright if that would do.
 pub spec fn Pattern.yields_to_grids(self) -> Bool {
   (width, height) = (@job.item.width, @job.item.height)
@@ -334,6 +353,14 @@ spec fn Block.is_in(self, job: Job, region: Rect) -> Bool {
     and @right(job) <= region.x + region.width
     and region.y <= @y
     and @bottom(job) <= region.y + region.height
+}
+
+spec fn Block.can_move(self, job: Job, across: Int, down: Int) -> Bool {
+  room = room_of(job)
+  room.x <= @x + across
+    and @right(job) + across <= room.x + room.width
+    and room.y <= @y + down
+    and @bottom(job) + down <= room.y + room.height
 }
 
 spec fn Block.is_outside(self, job: Job, region: Rect) -> Bool {

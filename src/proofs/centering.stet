@@ -1,9 +1,22 @@
-// Why moving a pattern's blocks moves its copies.
+// Why moving a pattern's blocks moves its copies, and why the blocks give the copies' outline.
 
 part of pattern
 
-// Whether every block is inside the outline, and one touches each of its sides.
-spec fn Outline.is_around(self, job: Job, blocks: [Block]) -> Bool {
+// Whether every copy is inside the outline, and one touches each of its sides.
+spec fn Outline.is_around(self, copies: [Placement]) -> Bool {
+  (every one in copies {
+    @left <= one.x
+      and one.x + one.width <= @right
+      and @top <= one.y
+      and one.y + one.height <= @bottom
+  })
+    and (any one in copies { one.x == @left })
+    and (any one in copies { one.x + one.width == @right })
+    and (any one in copies { one.y == @top })
+    and any one in copies { one.y + one.height == @bottom }
+}
+
+spec fn Outline.is_around_blocks(self, job: Job, blocks: [Block]) -> Bool {
   (across, down) = (job.gaps.horizontal, job.gaps.vertical)
   (every block in blocks {
     @left <= block.x
@@ -64,5 +77,35 @@ proof fn blocks_are_moved(job: Job, blocks: [Block], moved: [Block], across: Int
     spec at = blocks.size - 1
     blocks_are_moved(job, blocks[..at], moved[..at], across, down)
     rows_are_moved(job, last, moved[at], last.rows)
+  }
+}
+
+proof fn blocks_have_copy(job: Job, blocks: [Block], at: Int, column: Int, row: Int) {
+  require 0 <= at < blocks.size, 0 <= column < blocks[at].columns, 0 <= row < blocks[at].rows
+  claim placements_in(job, blocks).has(blocks[at].copy_at(job, column, row))
+
+  if at < blocks.size - 1 {
+    blocks_have_copy(job, blocks[..blocks.size - 1], at, column, row)
+  } else {
+    rows_have_copy(job, blocks[at], column, row, blocks[at].rows)
+  }
+}
+
+// A block's first and last copies touch all four of its sides.
+proof fn outline_is_around_copies(pattern: Pattern, outline: Outline) {
+  spec job = pattern.job
+  spec copies = pattern.placements()
+
+  require outline.is_around_blocks(job, pattern.blocks)
+
+  claim outline.is_around(copies)
+
+  copies_are_in_blocks(job, pattern.blocks)
+  prove every at, block in pattern.blocks {
+    copies.has(block.copy_at(job, 0, 0))
+      and copies.has(block.copy_at(job, block.columns - 1, block.rows - 1))
+  } by {
+    blocks_have_copy(job, pattern.blocks, at, 0, 0)
+    blocks_have_copy(job, pattern.blocks, at, block.columns - 1, block.rows - 1)
   }
 }
