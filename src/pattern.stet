@@ -6,8 +6,8 @@ import ./cuts { cuts_for }
 import ./division { Division, Group, can_be_parted, is_tile_in }
 import ./guillotine { Lane, are_among, are_locked, can_be_guillotined, least_width, paper_of }
 import ./job {
-  Arrangement, Cut, Direction, Job, Length, Mirror, Placement, are_moved_by, are_moved_together,
-  evens_out, max_length,
+  Arrangement, Cut, Direction, Gaps, Job, Length, Mirror, Placement, are_moved_by,
+  are_moved_together, evens_out, max_length,
 }
 import ./tiles { Rect, Span, room_of, tile_of, tiles_of }
 
@@ -185,6 +185,7 @@ pub fn Pattern.centered(self) -> Pattern {
   claim are_moved_together(@placements(), result.placements())
   claim @job.centers(result.placements())
   claim if @job.centers(@placements()) { result == self }
+  claim result.can_be_guillotined() == @can_be_guillotined()
 
   outline = @outline() else return self
   (sheet, margins) = (@job.sheet, @job.margins)
@@ -243,9 +244,12 @@ fn Pattern.moved(self, across: Int, down: Int) -> Pattern {
   claim result.job == @job and result.size() == @size()
   claim are_moved_by(@placements(), result.placements(), across, down)
   claim if across == 0 and down == 0 { result == self }
+  claim result.can_be_guillotined() == @can_be_guillotined()
 
   moved = Pattern { job: @job, blocks: @blocks.map(block => block.moved(across, down)) }
   proof blocks_are_moved(@job, @blocks, moved.blocks, across, down)
+  proof moving_keeps_locks(@placements(), moved.placements(), across, down, @job.gaps)
+  proof moving_keeps_locks(moved.placements(), @placements(), -across, -down, @job.gaps)
   moved
 }
 

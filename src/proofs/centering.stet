@@ -1,4 +1,5 @@
-// Why moving a pattern's blocks moves its copies, and why the blocks give the copies' outline.
+// Why moving a pattern's blocks moves its copies and their lanes, and why the blocks give the
+// copies' outline.
 
 part of pattern
 
@@ -77,6 +78,53 @@ proof fn blocks_are_moved(job: Job, blocks: [Block], moved: [Block], across: Int
     spec at = blocks.size - 1
     blocks_are_moved(job, blocks[..at], moved[..at], across, down)
     rows_are_moved(job, last, moved[at], last.rows)
+  }
+}
+
+proof fn moved_group_is_locked(
+  group: [Placement],
+  moved: [Placement],
+  across: Int,
+  down: Int,
+  gaps: Gaps,
+) {
+  require are_locked(group, gaps)
+  require every one in group {
+    any other in moved { one.is_moved_to(other, across, down) }
+  }
+
+  require every other in moved {
+    any one in group { one.is_moved_to(other, across, down) }
+  }
+
+  claim are_locked(moved, gaps)
+
+  prove every lane: Lane { not lane.divides(moved, gaps) } by {
+    spec shift = if lane.direction == :vertical { across } else { down }
+    prove not Lane { ..lane, position: lane.position - shift }.divides(group, gaps)
+  }
+}
+
+proof fn moving_keeps_locks(
+  copies: [Placement],
+  moved: [Placement],
+  across: Int,
+  down: Int,
+  gaps: Gaps,
+) {
+  require are_moved_by(copies, moved, across, down)
+  claim if can_be_guillotined(moved, gaps) { can_be_guillotined(copies, gaps) }
+
+  prove every group: Arrangement {
+    if are_among(group.copies, copies) and are_locked(group.copies, gaps) {
+      not can_be_guillotined(moved, gaps)
+    }
+  } by {
+    spec moved_group = Arrangement {
+      copies: moved.filter(other => group.copies.any(one => one.is_moved_to(other, across, down))),
+    }
+
+    moved_group_is_locked(group.copies, moved_group.copies, across, down, gaps)
   }
 }
 
