@@ -248,6 +248,8 @@ fn Pattern.moved(self, across: Int, down: Int) -> Pattern {
 
   moved = Pattern { job: @job, blocks: @blocks.map(block => block.moved(across, down)) }
   proof blocks_are_moved(@job, @blocks, moved.blocks, across, down)
+
+  // A locked group stays locked when it's moved, and when it's moved back.
   proof moving_keeps_locks(@placements(), moved.placements(), across, down, @job.gaps)
   proof moving_keeps_locks(moved.placements(), @placements(), -across, -down, @job.gaps)
   moved

@@ -154,6 +154,8 @@ proof fn outline_is_around_copies(pattern: Pattern, outline: Outline) {
       and copies.has(block.copy_at(job, block.columns - 1, block.rows - 1))
   } by {
     blocks_have_copy(job, pattern.blocks, at, 0, 0)
+
+    // The last copy is there for the same reason as the first.
     blocks_have_copy(job, pattern.blocks, at, block.columns - 1, block.rows - 1)
   }
 }
