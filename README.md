@@ -1,5 +1,5 @@
 # sheetfit
-Fits as many copies of one rectangle as it can into a larger one, such as labels on a sheet or cartons on a pallet. It mixes upright and turned copies in blocks and pinwheels, and says how far the result could be from the maximum. It can also keep to patterns that a guillotine can cut, and list the cuts.
+Fits as many copies of one rectangle as it can into a larger one, such as labels on a sheet or cartons on a pallet. It mixes upright and turned copies in blocks and pinwheels, and says how far the result could be from the maximum. It can also center a pattern on its sheet, keep to patterns that a guillotine can cut, and list the cuts.
 
 Add it to a program with `stet add PATH/TO/THIS/FOLDER local/sheetfit`.
 
@@ -49,11 +49,39 @@ Lengths are whole numbers up to 1,000,000,000, all in one unit. For fractions, p
 | `pattern.blocks` | The same copies as plain grids, each with its `columns` and `rows`, for when there are too many to list |
 | `pattern.copy_at(block, column, row)` | One copy. `block` is an index into `pattern.blocks`, and all three count from 0. One that's out of range panics |
 | `pattern.mirrored(:left_right)` | One mirror image. The others are `:top_bottom` and `:both` |
+| `pattern.centered()` | The same copies, moved to the middle of the sheet. See [Centering](#centering) |
 | `pattern.cuts()` | Each cut's `stage`, `direction`, `position`, `start` and `end`, or none if a guillotine can't cut the pattern |
 
 A pattern that isn't called optimal may still be the best there is. But a few sheets do have a better arrangement than any that's made of splits and pinwheels. For 7 by 3 in 43 by 26 it finds 52 copies, and its bound of 53 can be reached.
 
 The bound, and so "optimal", is for copies whose sides are parallel to the sheet's. Four squares of 100 are optimal on a square sheet of 271, though five fit if one is tilted.
+
+## Centering
+Patterns are pushed to the top left. To put one in the middle of the sheet, call `centered()` on it, or on any mirror image.
+
+```stet
+import local/sheetfit { Dimensions, Job, fit }
+
+fn main() {
+  answer = fit(Job {
+    sheet: Dimensions { width: 1200, height: 800 },
+    item: Dimensions { width: 350, height: 250 },
+    may_turn: false,
+  })
+
+  load = answer.pattern.centered()
+  first = load.copy_at(0, 0, 0)
+  Console.print("{load.count()} cartons, and the first is at ({first.x}, {first.y})")
+}
+```
+
+This prints `9 cartons, and the first is at (75, 25)`.
+- The copies move as a whole, until their *outline*, the smallest rectangle around them all, is as far from each edge of the sheet as from the opposite one. An odd unit of space goes to the right, or below.
+- **The margins still hold.** If uneven margins are in the way, the outline stops at the margin, short of the middle.
+- The result is a pattern like any other, with the same job, and with its blocks and copies in the same order. An empty pattern stays empty.
+- Mirror images are taken inside the margins, so with uneven margins they can move off center. To get a centered one, mirror first, as in `pattern.mirrored(:left_right).centered()`.
+
+Centering isn't charged to the budget. It only looks at the blocks, so it's quick however many copies they hold.
 
 ## Cutting
 A guillotine, like a panel saw, only cuts right across a piece. A *lane* is an empty strip that runs straight across a piece, with copies on both sides, and is at least as wide as the gap. A pattern can be guillotined if lanes divide it, piece by piece, down to single copies.
@@ -120,9 +148,11 @@ These hold for every job and budget:
 - No arrangement has more copies than `upper_bound`. That covers every arrangement at whole-number positions with sides parallel to the sheet's, and not only those that the search tries.
 - `is_optimal()` is true exactly when the count equals the bound, and `shortfall()` is their difference, which is never negative.
 - Each mirror image has the reflection of every copy and no others, and keeps the same margins and gaps. `mirror_images()` has them in the order above.
+- Centering moves every copy the same distance the same way. None is added, lost or turned, and they keep their order, their job, and its margins and gaps.
+- No other whole-number move inside the margins brings the outline nearer to the middle of the sheet, across or down, and a tie leaves the odd unit to the right or below. Centering a centered pattern changes nothing.
 - `cuts()` gives a list exactly when the pattern can be guillotined. The proof takes that to mean that every group of two or more copies has a lane between them.
 - If the cuts are made in order, each runs right across one piece, none passes through a copy, and every copy ends up as a piece of exactly its size. The list is sorted as above, and has no cut twice.
-- A guillotine or two-stage job's pattern can be guillotined, and so can each mirror image, so they all have a list of cuts.
+- A guillotine or two-stage job's pattern can be guillotined, and so can each mirror image, so they all have a list of cuts. A centered pattern has a list exactly if the original does.
 - A two-stage job takes no steps, and never runs out.
 - `steps` is never more than the budget, and all of a call's searching draws on that one budget. The bound, the two grids and the corner patterns aren't part of the search.
 - The search only replaces a piece's cut with one whose parts hold at least as many copies, by their counts at that time.
@@ -131,7 +161,7 @@ These hold for every job and budget:
 These are only tested:
 - A free job's search that doesn't run out finds as many copies as trying every split and pinwheel does, and matches well-known pallet results. The proofs would allow one that found nothing.
 - A guillotine job that doesn't run out has as many copies as trying every split gives, and takes more than two stages only if that beats every two-stage pattern.
-- A two-stage job's cuts take two stages at most, and no other choice of strips has more copies.
+- A two-stage job's cuts take two stages at most, centered or not, and no other choice of strips has more copies.
 - The list has just the cuts that are described under "Cutting", each in its stage, and starts the better way.
 - The search stops after the sweep in which its count meets the bound, and a budget above the default is really used.
 - A program that imports the package can't pair a block with a job, as that doesn't compile.
@@ -141,6 +171,7 @@ These are only tested:
 - A call allocates at most 1.25 bytes for each step, and a few KB more, on jobs of each shape with budgets of up to a few million.
 - The bound is tight for nearly all small jobs, and never looser than the area.
 - A plain grid starts at the top left margins.
+- Centering keeps the blocks as they were, in their order, and takes under a second on the largest jobs.
 - The largest jobs finish in time with the default budget, all three ways, including the work that isn't charged, and 100,000 copies get their cuts within a second. The figures for time and memory under "The budget" were measured by hand.
 
 The proofs that nothing panics or loops forever rest on the package's claims, so many of its indexes and sums are still checked at run time. For the same reason, `stet add` reports a loop that the claims "may rule out", and a program's own `must not panic` or `must terminate` doesn't accept calls to the package. `must only panic explicitly` does.
