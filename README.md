@@ -92,7 +92,7 @@ A guillotine, like a panel saw, only cuts right across a piece. A *lane* is an e
 | `:guillotine` | Can be guillotined. It takes more than two stages only if that gives more copies | If `ran_out` is false | 40 |
 | `:two_stages` | Is cut into strips, which are then crosscut, with nothing left to trim | Always, with any budget and at any size | 39 |
 
-The upper bound is the same all three ways, and covers every arrangement. So the best guillotine pattern may not be called optimal. **To tell that it's the best, look at `ran_out`: if that's false, no pattern that can be guillotined has more copies.**
+The upper bound is the same all three ways, and covers every arrangement. So the best guillotine pattern may not be called optimal. **To tell that it's the best, look at `ran_out`: if that's false for a `:guillotine` job, no pattern that can be guillotined has more copies.**
 
 ```stet
 import local/sheetfit { Dimensions, Job, fit }
@@ -139,42 +139,60 @@ A *corner pattern* is four plain grids, one in each corner inside the margins, u
 The upper bound, and the best split into two plain grids, are worked out even with a budget of 0. They take microseconds, or about 10 ms at the largest sizes. Nor is the budget charged for turning what the search found into a pattern, so that's kept even if the budget runs out.
 
 ## What's proved
-These hold for every job and budget:
-- `fit` always ends, and neither it nor any method of its answer panics. That leaves out running out of memory, as `copies()` and `cuts()` can on a huge pattern, and a caller's own mistakes: a length or a budget that's out of range, or a block, a column or a row that isn't in the pattern.
-- Each copy has the item's size, is inside the margins, is turned only if that's allowed, and keeps the gaps from every other. That's so for the copies that `copy_at` gives, however many there are. `copies()` lists exactly those, and there are as many as `count()` says.
-- The count is at least that of a plain grid in each allowed orientation, and of any two such grids side by side or one below the other.
+These are proved for every job and budget.
+
+**The copies**
+- Each copy has the item's size, is inside the margins, is turned only if that's allowed, and keeps the gaps from every other.
+- `copies()` and `copy_at` give the same copies, and there are as many as `count()` says.
+- Each mirror image has the reflection of every copy and no others, and keeps the same margins and gaps. `mirror_images()` has them in the order above.
+
+**The count**
+- It's at least that of a plain grid in each allowed orientation, and of any two such grids side by side or one below the other.
 - No corner pattern has more copies, if the job is free and allows turning, the budget is at least the default and the bound is at most 5,000.
 - If a plain grid holds as many copies, the pattern is a plain grid. It's the upright one if that holds as many.
-- No arrangement has more copies than `upper_bound`. That covers every arrangement at whole-number positions with sides parallel to the sheet's, and not only those that the search tries.
-- `is_optimal()` is true exactly when the count equals the bound, and `shortfall()` is their difference, which is never negative.
-- Each mirror image has the reflection of every copy and no others, and keeps the same margins and gaps. `mirror_images()` has them in the order above.
-- Centering moves every copy the same distance the same way. None is added, lost or turned, and they keep their order, their job, and its margins and gaps.
-- No other whole-number move inside the margins brings the outline nearer to the middle of the sheet, across or down, and a tie leaves the odd unit to the right or below. Centering a centered pattern changes nothing.
-- `cuts()` gives a list exactly when the pattern can be guillotined. The proof takes that to mean that every group of two or more copies has a lane between them.
+- No arrangement of untilted copies at whole-number positions has more than `upper_bound`, even one that the search never tries.
+- `is_optimal()` is true exactly when the count equals the bound. `shortfall()` is their difference, and is never negative.
+
+**Centering**
+- It moves every copy the same distance the same way. None is added, lost or turned, and they keep their order, margins and gaps.
+- No other whole-number move inside the margins brings the outline nearer to the middle of the sheet, across or down. An odd unit of space goes to the right, or below.
+- Centering a centered pattern changes nothing.
+
+**Cutting**
+- `cuts()` gives a list exactly when the pattern can be guillotined, meaning that any two or more of its copies, taken on their own, are divided by a lane.
 - If the cuts are made in order, each runs right across one piece, none passes through a copy, and every copy ends up as a piece of exactly its size. The list is sorted as above, and has no cut twice.
-- A guillotine or two-stage job's pattern can be guillotined, and so can each mirror image, so they all have a list of cuts. A centered pattern has a list exactly if the original does.
+- A guillotine or two-stage job's pattern always has a list of cuts, and so does each mirror image. A centered pattern has one exactly if the original does.
+
+**The budget**
+- `steps` is never more than the budget. The search has one allowance for the whole call, and pays from it before it tries a split or a pinwheel. That the search does no more work than your budget is only partly proved, as the next section says.
 - A two-stage job takes no steps, and never runs out.
-- `steps` is never more than the budget, and all of a call's searching draws on that one budget. The bound, the two grids and the corner patterns aren't part of the search.
-- The search only replaces a piece's cut with one whose parts hold at least as many copies, by their counts at that time.
-- The search pays a step in advance for each piece that it visits, and for each split, pinwheel and edge of a pinwheel that it tries. The proof counts those where the loops call `count_try`, so a new loop has to call it too. What's charged for building the tables, and for each piece's bound, is only tested.
 
-These are only tested:
-- A free job's search that doesn't run out finds as many copies as trying every split and pinwheel does, and matches well-known pallet results. The proofs would allow one that found nothing.
-- A guillotine job that doesn't run out has as many copies as trying every split gives, and takes more than two stages only if that beats every two-stage pattern.
-- A two-stage job's cuts take two stages at most, centered or not, and no other choice of strips has more copies.
-- The list has just the cuts that are described under "Cutting", each in its stage, and starts the better way.
-- The search stops after the sweep in which its count meets the bound, and a budget above the default is really used.
-- A program that imports the package can't pair a block with a job, as that doesn't compile.
-- A larger budget never gives fewer copies, and the search's counts match what's laid out.
-- `steps` is all that the search was charged, and `ran_out` says whether the budget cut it short.
-- A piece's bound is charged for the tile that fits in it.
-- A call allocates at most 1.25 bytes for each step, and a few KB more, on jobs of each shape with budgets of up to a few million.
+**No crashes**
+- `fit` and the methods of its answer and patterns always end, and never panic. That leaves out running out of memory, as `copies()` and `cuts()` can on a huge pattern. It also leaves out your own mistakes: a length or a budget that's out of range, or a block, a column or a row that isn't in the pattern.
+
+A program that imports the package can't build on that last proof. `stet add` reports loops that may not terminate, and your own `must not panic` or `must terminate` won't accept calls to the package. `must only panic explicitly` will. Many of the package's indexes and sums are also still checked at run time.
+
+## What's only tested
+**How good the pattern is.** The proofs would allow a search that never improved on the two grids and the corner patterns. So unless `is_optimal()` is true, every promise that a pattern is the best of its kind rests on these tests:
+- If a free job doesn't run out, no mix of splits and pinwheels has more copies. Well-known pallets get their well-known counts.
+- If a guillotine job doesn't run out, no pattern that can be guillotined has more copies. It takes more than two stages only if that beats every two-stage pattern.
+- No two-stage pattern has more copies than a two-stage job's.
+- `ran_out` says whether the budget cut the search short.
+- A larger budget never gives fewer copies, and a budget above the default is really used.
 - The bound is tight for nearly all small jobs, and never looser than the area.
-- A plain grid starts at the top left margins.
-- Centering keeps the blocks as they were, in their order, and takes under a second on the largest jobs.
-- The largest jobs finish in time with the default budget, all three ways, including the work that isn't charged, and 100,000 copies get their cuts within a second. The figures for time and memory under "The budget" were measured by hand.
 
-The proofs that nothing panics or loops forever rest on the package's claims, so many of its indexes and sums are still checked at run time. For the same reason, `stet add` reports a loop that the claims "may rule out", and a program's own `must not panic` or `must terminate` doesn't accept calls to the package. `must only panic explicitly` does.
+**Stages and layout**
+- A two-stage job's cuts take two stages at most, centered or not.
+- The list has just the cuts that are described under "Cutting", each in its stage, and starts the better way.
+- A plain grid starts at the top left margins.
+- Centering keeps each block's columns and rows, and the order of the blocks.
+- A program that imports the package can't pair a block with another job, as that doesn't compile.
+
+**Work, time and memory**
+- `steps` is all that the search was charged. Setting up the search, and working out bounds for parts of the sheet, are charged too. (The proof of the other charges only covers loops that call `count_try`, so a new loop has to call it.)
+- The search stops soon after its count meets the bound.
+- A call allocates at most 1.25 bytes for each step, and a few KB more, on jobs of each shape with budgets of up to a few million.
+- The largest jobs finish in time with the default budget, all three ways, including the work that isn't charged. Centering them takes under a second, and so does listing the cuts for 100,000 copies. The figures for time and memory under "The budget" were measured by hand.
 
 ## How it works
 A copy and its gaps make a tile (src/tiles.stet). The search cuts only at positions that sums of the tiles' sides can reach (src/axis.stet), and fills a table with the best split or five-block pinwheel for each size of piece (src/search.stet). For a guillotine it leaves out the pinwheels, and for two stages it only needs the best two grids (src/two_grids.stet). The cuts come from sorting each piece's copies and looking for lanes between them (src/cuts.stet). The best corner pattern comes from trying each length for its four grids, and working out their thickness (src/corners.stet). The bound rescales the item to remove slack (src/bound.stet), and then counts marked diagonals (src/stripes.stet). The rules that the proofs refer to are in src/job.stet and src/guillotine.stet, and the longer proofs are in src/proofs/.
