@@ -50,9 +50,30 @@ test "bundles are used even if they fall short of the bound" {
   expect_valid(job, answer.pattern)
 }
 
-test "a bound of exactly 5,000 is within the limit" {
-  answer = fit(bare(5200, 5200, 2700, 2))
-  expect answer.pattern.count() == 5000 and answer.is_optimal()
+test "thin strips get their bundles, however many copies fit" {
+  (job, count) = each(
+    (bare(5200, 5200, 2700, 2), 5000),
+    (bare(2600, 2600, 1350, 1), 5000),
+    (bare(2601, 2601, 1350, 1), 5004),
+    (Job { ..bare(2621, 2621, 1350, 1), margins: Margins.all(10) }, 5004),
+    (bare(6000, 3210, 1700, 2), 5620),
+    (Job { ..bare(6000, 3210, 1650, 1), margins: Margins.all(10), gaps: Gaps.both(1) }, 5759),
+    (bare(1_000_000_000, 1_000_000_000, 600_000_000, 1), 1_600_000_000),
+  )
+
+  answer = fit(job)
+  expect answer.pattern.count() == count
+  expect answer.is_optimal() and not answer.ran_out
+  if count < 10_000 { expect_valid(job, answer.pattern) }
+}
+
+test "bundles need a free job that allows turning, and the default budget" {
+  job = bare(2601, 2601, 1350, 1)
+  below = fit(job, budget: 199_999_999)
+  expect below.pattern.count() == 3852 and below.ran_out
+  expect fit(Job { ..job, cutting: :guillotine }).pattern.count() == 3852
+  expect fit(Job { ..job, cutting: :two_stages }).pattern.count() == 3852
+  expect fit(Job { ..job, may_turn: false }).pattern.count() == 2601
 }
 
 test "bundles are tried from the default budget up, and cost no steps" {
@@ -67,6 +88,13 @@ test "bundles are tried from the default budget up, and cost no steps" {
 test "a long sheet that no copy fits on is answered at once" {
   most = 1_000_000_000
   expect fit(each(bare(most, 1, 3, 2), bare(1, most, 3, 2))).is_optimal()
+}
+
+// It holds no squares, so the limit on them doesn't keep its corner patterns few.
+test "a roll that's narrower than the item is long is answered at once" {
+  most = 1_000_000_000
+  answer = fit(each(bare(500, most, 600, 7), bare(most, 500, 600, 7)))
+  expect answer.pattern.count() == 118_333_286 and answer.is_optimal()
 }
 
 // The strips are about half as long as the board, so one grid leaves much of it empty.
