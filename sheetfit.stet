@@ -43,7 +43,7 @@ pub fn fit(job: Job, budget: Steps = default_budget) -> Answer uses nothing {
   claim if job.cutting == :free
       and job.may_turn
       and budget >= default_budget
-      and result.upper_bound <= 5000 {
+      and job.squares_in_grid() <= 5000 {
     job.no_corner_pattern_beats(result.pattern.size())
   }
 

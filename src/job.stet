@@ -184,6 +184,12 @@ pub spec fn has_room_for(job: Job, pattern: CornerPattern) -> Bool {
   }
 }
 
+// Rule 10's limit: the squares in a plain grid, if their side is the item's longer one.
+pub spec fn Job.squares_in_grid(self) -> Int {
+  side = max(@item.width, @item.height)
+  @plain_grid(side, side)
+}
+
 // Rule 10: no corner pattern that there's room for has more copies than this.
 pub spec fn Job.no_corner_pattern_beats(self, count: Int) -> Bool {
   every pattern: CornerPattern {

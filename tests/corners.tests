@@ -98,11 +98,11 @@ test "a roll that's narrower than the item is long is answered at once" {
 }
 
 // The strips are about half as long as the board, so one grid leaves much of it empty.
-fn strip_job(seed: u64) -> Job {
+fn strip_job(seed: u64, thinnest: Int, thickest: Int) -> Job {
   var rng = random.new(seed)
   (width, height) = [(2440, 2440), (2800, 2070), (2070, 2800), (3050, 2050)][rng.below(4)]
   Job {
-    ..bare(width, height, 900 + rng.below(600), 4 + rng.below(4)),
+    ..bare(width, height, 900 + rng.below(600), thinnest + rng.below(thickest - thinnest + 1)),
     margins: Margins {
       left: rng.below(20),
       right: rng.below(20),
@@ -114,8 +114,14 @@ fn strip_job(seed: u64) -> Job {
 }
 
 test "no pinwheel of four bundles beats the answer" (seed: u64) {
-  job = strip_job(seed)
+  job = strip_job(seed, 4, 7)
   pattern = fit(job).pattern
   expect pattern.count() >= best_by_bundles(job)
   expect_valid(job, pattern)
+}
+
+// Thousands of these fit, and often over 5,000, which is too many to compare each with every other.
+test "no pinwheel of four bundles beats the answer, however thin the strips" (seed: u64) {
+  job = strip_job(seed, 1, 1)
+  expect fit(job).pattern.count() >= best_by_bundles(job)
 }
