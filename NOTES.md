@@ -13,7 +13,7 @@ None.
 7. The search never does more work than my budget.
 8. Any job and budget in range get an answer, with no panic and no endless loop, if there's memory for it.
 9. A larger budget never gives me fewer copies.
-10. For a free job with the default budget or more and a bound of up to 5,000, no corner pattern that my job allows beats the answer.
+10. With the default budget or more, no corner pattern that my free job allows beats the answer, if a plain grid holds at most 5,000 squares of the item's longer side.
 11. Every copy that I can get from a pattern keeps that pattern's margins and gaps. I can't pair its blocks with another job.
 12. If I make a pattern's cuts in order, each runs right across one piece, none passes through a copy, and I'm left with every copy at exactly its size.
 13. A pattern has a list of cuts exactly if lanes divide it, piece by piece, down to single copies. A lane is at least as wide as my gap.

@@ -134,7 +134,9 @@ Listing the cuts isn't charged to the budget. It needs memory for every copy, an
 
 Jobs of up to a hundred copies mostly take a millisecond or less, and nearly all are proven optimal. With thousands of copies the default often runs out, typically within 0.1% of the bound. On long, thin items the search can fall much further short, so for a free job `fit` also tries corner patterns.
 
-A *corner pattern* is four plain grids, one in each corner inside the margins, upright and turned by turns as you go round. Any of them may be empty. **With the default budget or more, a free job that allows turning, and whose upper bound is at most 5,000, gets at least as many copies as its best corner pattern.** For 1296 by 8 in 2440 by 2440, that's all 572, where the search alone finds 448. This work isn't charged to the budget. It's done after the search, if that fell short of the bound, and takes microseconds for long strips, and up to about 0.1 s for 5,000 nearly square items. With a smaller budget or a larger bound it's left out, so look at `shortfall()` when `ran_out` is true.
+A *corner pattern* is four plain grids, one in each corner inside the margins, upright and turned by turns as you go round. Any of them may be empty. **With the default budget or more, a free job that allows turning gets at least as many copies as its best corner pattern, if a plain grid would hold at most 5,000 squares of the item's longer side.** Those squares keep the job's margins and gaps, and it doesn't matter how many copies of the item fit. For 1350 by 1 in 2601 by 2601, which holds one square, that's all 5,004, where the search alone finds 3,852.
+
+This work isn't charged to the budget. It's only done if the search falls short of the bound, and takes under a second on any job: microseconds for a few squares, and up to about 0.5 s for 5,000 in one row. With a smaller budget or more squares it's left out, so look at `shortfall()` when `ran_out` is true.
 
 The upper bound, and the best split into two plain grids, are worked out even with a budget of 0. They take microseconds, or about 10 ms at the largest sizes. Nor is the budget charged for turning what the search found into a pattern, so that's kept even if the budget runs out.
 
@@ -148,7 +150,7 @@ These are proved for every job and budget.
 
 **The count**
 - It's at least that of a plain grid in each allowed orientation, and of any two such grids side by side or one below the other.
-- No corner pattern has more copies, if the job is free and allows turning, the budget is at least the default and the bound is at most 5,000.
+- No corner pattern has more copies, if the job is free and allows turning, the budget is at least the default and a plain grid holds at most 5,000 squares of the item's longer side.
 - If a plain grid holds as many copies, the pattern is a plain grid. It's the upright one if that holds as many.
 - No arrangement of untilted copies at whole-number positions has more than `upper_bound`, even one that the search never tries.
 - `is_optimal()` is true exactly when the count equals the bound. `shortfall()` is their difference, and is never negative.

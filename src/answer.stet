@@ -3,7 +3,7 @@
 import ./axis { Detail }
 import ./bound { job_bound, scales_for }
 import ./budget { Budget, OutOfSteps }
-import ./corners { corner_grids }
+import ./corners { corner_grids, count_squares }
 import ./job { Arrangement, Job, Mirror }
 import ./pattern { Pattern, fill, keep_better, plain_grid }
 import ./search { Table }
@@ -12,8 +12,8 @@ import ./two_grids { two_grids }
 
 pub const default_budget = 200_000_000
 
-// The corner patterns aren't charged to the budget, so they're only tried up to this bound.
-const most_copies_for_corners = 5000
+// The corner patterns aren't charged to the budget, so they're only tried up to this many squares.
+const most_squares_for_corners = 5000
 
 pub type Answer {
   pub readonly pattern: Pattern,  // The best that was found.
@@ -63,7 +63,7 @@ pub fn solve(job: Job, limit: Int) -> Answer {
   claim result.pattern.job == job
   claim 0 <= result.steps <= limit
   claim if job.cutting == :two_stages { result.steps == 0 and not result.ran_out }
-  claim if job.may_turn and wants_corners(job, limit, result.upper_bound) {
+  claim if job.may_turn and wants_corners(job, limit) {
     job.no_corner_pattern_beats(result.pattern.size())
   }
 
@@ -83,9 +83,10 @@ pub fn solve(job: Job, limit: Int) -> Answer {
     }
   }
 
-  // These come last, so a job that the search solves doesn't wait for them.
+  // These come last, so a job that the search solves doesn't wait for them. Nor does a long roll
+  // that holds no square, where they could take years: only one tile fits, so its grid is optimal.
   proof corners.bound_covers_corners(job, upper_bound)
-  if wants_corners(job, limit, upper_bound) and best.count() < upper_bound {
+  if wants_corners(job, limit) and best.count() < upper_bound {
     keep_better(edit best, fill(job, corner_grids(job)))
   }
 
@@ -95,8 +96,10 @@ pub fn solve(job: Job, limit: Int) -> Answer {
 
 // A budget below the default asks for a quick answer, so it gets no more work that it doesn't pay
 // for.
-fn wants_corners(job: Job, limit: Int, upper_bound: Int) -> Bool {
-  job.cutting == :free and limit >= default_budget and upper_bound <= most_copies_for_corners
+fn wants_corners(job: Job, limit: Int) -> Bool {
+  job.cutting == :free
+    and limit >= default_budget
+    and count_squares(job) <= most_squares_for_corners
 }
 
 // What was found before the budget ran out is still kept.

@@ -15,7 +15,7 @@
 part proofs/corners
 
 import ./division { Division }
-import ./job { CornerPattern, Grid, Job, has_room_for }
+import ./job { CornerPattern, Dimensions, Grid, Job, has_room_for }
 import ./pattern { blocks_keep_the_rules, fill }
 import ./tiles { Pitch, Rect, Span, Tile, Tiles, room_of, tile_of, tiles_of, total_area }
 
@@ -34,7 +34,18 @@ data Corners {
 // The room, and the two ways that a tile can lie in it.
 data Floor { room: Rect, wide: Tile, tall: Tile }
 
-// The work grows with the square of the number of copies.
+// Counts the squares of the item's longer side in a plain grid. That's the most wide tiles that fit
+// across, times the most tall ones that fit down.
+pub fn count_squares(job: Job) -> Int {
+  claim result == job.squares_in_grid()
+
+  side = max(job.item.width, job.item.height)
+  squares = Job { ..job, item: Dimensions { width: side, height: side } }
+  proof tiles.grids_agree(squares, false)
+  tile_of(squares, false).grid_count(room_of(job).width, room_of(job).height)
+}
+
+// The work grows with the square of count_squares, unless that's 0.
 pub fn corner_grids(job: Job) -> Division {
   claim result.room == room_of(job)
   claim if job.may_turn {

@@ -67,6 +67,15 @@ test "thin strips get their bundles, however many copies fit" {
   if count < 10_000 { expect_valid(job, answer.pattern) }
 }
 
+test "5,000 squares are within the limit, and 5,001 aren't" {
+  within = fit(Job { ..bare(135_920, 68_735, 1350, 1), margins: Margins.all(10) })
+  expect within.pattern.count() == 6_917_265 and within.is_optimal()
+
+  // Its best corner pattern would meet the bound.
+  beyond = fit(bare(6_752_250, 2565, 1350, 1))
+  expect beyond.pattern.count() == 12_828_465 and beyond.ran_out
+}
+
 test "bundles need a free job that allows turning, and the default budget" {
   job = bare(2601, 2601, 1350, 1)
   below = fit(job, budget: 199_999_999)
@@ -95,6 +104,16 @@ test "a roll that's narrower than the item is long is answered at once" {
   most = 1_000_000_000
   answer = fit(each(bare(500, most, 600, 7), bare(most, 500, 600, 7)))
   expect answer.pattern.count() == 118_333_286 and answer.is_optimal()
+}
+
+test "any job that holds no square of the item's longer side is optimal without a search" (
+  job: Job,
+) {
+  longer = max(job.item.width, job.item.height)
+  (sheet, margins) = (job.sheet, job.margins)
+  narrower =
+    min(sheet.width - margins.left - margins.right, sheet.height - margins.top - margins.bottom)
+  if narrower < longer { expect fit(job, budget: 0).is_optimal() }
 }
 
 // The strips are about half as long as the board, so one grid leaves much of it empty.
