@@ -136,7 +136,7 @@ Jobs of up to a hundred copies mostly take a millisecond or less, and nearly all
 
 A *corner pattern* is four plain grids, one in each corner inside the margins, upright and turned by turns as you go round. Any of them may be empty. **With the default budget or more, a free job that allows turning gets at least as many copies as its best corner pattern, if a plain grid would hold at most 5,000 squares of the item's longer side.** Those squares keep the job's margins and gaps, and it doesn't matter how many copies of the item fit. For 1350 by 1 in 2601 by 2601, which holds one square, that's all 5,004, where the search alone finds 3,852.
 
-This work isn't charged to the budget. It's only done if the search falls short of the bound, and takes under a second on any job: microseconds for a few squares, and up to about 0.5 s for 5,000 in one row. With a smaller budget or more squares it's left out, so look at `shortfall()` when `ran_out` is true.
+This work isn't charged to the budget. It's only done if the search falls short of the bound, and takes under a second on any job: microseconds for a few squares, and up to about 0.3 s for 5,000 in one row. With a smaller budget or more squares it's left out, so look at `shortfall()` when `ran_out` is true.
 
 The upper bound, and the best split into two plain grids, are worked out even with a budget of 0. They take microseconds, or about 10 ms at the largest sizes. Nor is the budget charged for turning what the search found into a pattern, so that's kept even if the budget runs out.
 
@@ -194,7 +194,7 @@ A program that imports the package can't build on that last proof. `stet add` re
 - `steps` is all that the search was charged. Setting up the search, and working out bounds for parts of the sheet, are charged too. (The proof of the other charges only covers loops that call `count_try`, so a new loop has to call it.)
 - The search stops soon after its count meets the bound.
 - A call allocates at most 1.25 bytes for each step, and a few KB more, on jobs of each shape with budgets of up to a few million.
-- The largest jobs finish in time with the default budget, all three ways, including the work that isn't charged. Centering them takes under a second, and so does listing the cuts for 100,000 copies. The figures for time and memory under "The budget" were measured by hand.
+- The largest jobs finish in time with the default budget, all three ways, including the work that isn't charged. Centering them takes under a second, and so do trying the corner patterns and listing the cuts for 100,000 copies. The figures for time and memory under "The budget" were measured by hand.
 
 ## How it works
 A copy and its gaps make a tile (src/tiles.stet). The search cuts only at positions that sums of the tiles' sides can reach (src/axis.stet), and fills a table with the best split or five-block pinwheel for each size of piece (src/search.stet). For a guillotine it leaves out the pinwheels, and for two stages it only needs the best two grids (src/two_grids.stet). The cuts come from sorting each piece's copies and looking for lanes between them (src/cuts.stet). The best corner pattern comes from trying each length for its four grids, and working out their thickness (src/corners.stet). The bound rescales the item to remove slack (src/bound.stet), and then counts marked diagonals (src/stripes.stet). The rules that the proofs refer to are in src/job.stet and src/guillotine.stet, and the longer proofs are in src/proofs/.

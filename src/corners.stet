@@ -94,7 +94,8 @@ fn Floor.best_corners(self) -> Corners {
   best
 }
 
-fn Floor.best_with(self, wide_columns: Pair) -> Corners {
+// This is inline because a long roll calls it millions of times, with just four patterns to try.
+inline fn Floor.best_with(self, wide_columns: Pair) -> Corners {
   proved require wide_columns.fits(@wide.width, @room.width)
   claim @holds(result)
   claim every other: Corners {

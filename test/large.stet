@@ -11,6 +11,9 @@ const time_limit_for_cuts = 1s
 // Centering takes microseconds, and would take years if it went through the most copies one by one.
 const time_limit_for_centering = 1s
 
+// The README promises this on any job. The slowest take about a third of it.
+const time_limit_for_corners = 1s
+
 fn job_of(width: Int, height: Int, item_width: Int, item_height: Int) -> Job {
   Job {
     sheet: Dimensions { width, height },
@@ -47,6 +50,17 @@ fn is_cut_in_time(pattern: Pattern) -> Bool {
   took <= time_limit_for_cuts and (cuts is not none or pattern.job.cutting == :free)
 }
 
+// On these jobs the search runs out at once, so the time is that of the corner patterns.
+fn has_corners_in_time(job: Job) -> Bool {
+  start = Clock.monotonic()
+  answer = fit(job)
+  took = Clock.monotonic() - start
+  Console.print(
+    "corners of {job.sheet.width} by {job.sheet.height}: {answer.pattern.count()} copies, {took}"
+  )
+  took <= time_limit_for_corners and answer.is_optimal()
+}
+
 fn main() -> u8 {
   most = 1_000_000_000
   jobs = [
@@ -58,7 +72,8 @@ fn main() -> u8 {
     ("a long roll", job_of(14_906, 49, 9, 5)),
     ("a tall roll", job_of(49, 14_906, 5, 9)),
     ("slivers", job_of(3746, 845, 4, 297)),
-    ("the most corner patterns", job_of(12_000, 10_000, 163, 149)),
+    ("nearly square items", job_of(12_000, 10_000, 163, 149)),
+    ("the most corner patterns", job_of(505_067, 191, 101, 7)),
     ("the smallest item", job_of(most - 1, most - 3, 5, 3)),
     (
       "the slowest bound",
@@ -71,6 +86,17 @@ fn main() -> u8 {
       if not is_answered_in_time("{name}, {cutting}", Job { ..job, cutting }) { return 1 }
     }
   }
+
+  strips = [
+    job_of(6_750_900, 2565, 1350, 1),  // 5,000 squares in one row.
+    job_of(2565, 6_750_900, 1350, 1),  // In one column.
+    job_of(135_900, 68_715, 1350, 1),  // In 50 rows.
+    job_of(most, most, 600_000_000, 1),
+    job_of(500, most, 600, 7),  // No square fits.
+    job_of(most, 500, 600, 7),
+  ]
+
+  if not strips.all(job => has_corners_in_time(job)) { return 1 }
 
   // No corner pattern brings these slats up to their bound, and the default can't pay for the
   // search that does.
