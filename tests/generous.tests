@@ -1,0 +1,41 @@
+// Budgets above the default, which should only be spent where that could gain a copy.
+
+import sheetfit { Gaps, Job, Margins, default_budget, fit }
+import ./helpers { bare }
+
+// The smaller budget comes first, since a search that went on with the largest would take minutes.
+test "a larger budget costs no more where a corner pattern is optimal" {
+  (job, count) = each(
+    (bare(2440, 2440, 1300, 2), 2280),
+    (bare(2440, 1220, 700, 1), 4160),
+    (bare(3000, 3000, 1600, 3), 1864),
+    (bare(2601, 2601, 1350, 1), 5004),
+  )
+
+  usual = fit(job)
+  expect usual.pattern.count() == count
+  for budget in [2 * default_budget, Int.max_value()] {
+    answer = fit(job, budget)
+    expect answer.steps <= usual.steps
+    expect answer.pattern == usual.pattern and answer.is_optimal() and not answer.ran_out
+  }
+}
+
+// Its best corner pattern holds 299. A search that started again would need more than this budget.
+test "the search goes on past the default where no corner pattern is optimal" {
+  job = bare(4500, 1220, 516, 35)
+  usual = fit(job)
+  expect usual.pattern.count() == 299 and usual.upper_bound == 300 and usual.ran_out
+
+  answer = fit(job, budget: 300_000_000)
+  expect answer.pattern.count() == 300 and answer.is_optimal()
+  expect answer.steps > default_budget
+}
+
+// A corner pattern holds 41 too, but its grids would be at the margins.
+test "a corner pattern that ties doesn't replace what the search found" {
+  job = Job { ..bare(210, 297, 44, 27), margins: Margins.all(5), gaps: Gaps.both(2) }
+  blocks = fit(job, each(default_budget, Int.max_value())).pattern.blocks
+  expect blocks.map(block => (block.x, block.y, block.columns, block.rows, block.is_turned))
+    == [(5, 5, 2, 5, true), (63, 5, 3, 8, false), (51, 247, 5, 1, true), (5, 235, 1, 2, false)]
+}
