@@ -45,6 +45,7 @@ pub fn fit(job: Job, budget: Steps = default_budget) -> Answer uses nothing {
       and budget >= default_budget
       and job.squares_in_grid() <= 5000 {
     job.no_corner_pattern_beats(result.pattern.size())
+      and if job.a_corner_pattern_meets(result.upper_bound) { result.steps <= default_budget }
   }
 
   claim job.nothing_beats(result.upper_bound)

@@ -197,6 +197,11 @@ pub spec fn Job.no_corner_pattern_beats(self, count: Int) -> Bool {
   }
 }
 
+// Rule 19: there's room for a corner pattern with this many copies, or more.
+pub spec fn Job.a_corner_pattern_meets(self, count: Int) -> Bool {
+  not @no_corner_pattern_beats(count - 1)
+}
+
 // Rule 10 would say less if has_room_for were too strict. These bundles are exactly a gap apart.
 pub proof fn four_bundles_are_a_corner_pattern(is_top_left_turned: Bool) {
   spec job = Job {

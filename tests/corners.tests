@@ -1,8 +1,7 @@
 // Long strips, on boards where the default budget runs out before the search finds a pinwheel.
 
-import random
 import sheetfit { Gaps, Job, Margins, default_budget, fit }
-import ./helpers { bare, expect_valid }
+import ./helpers { bare, expect_valid, strip_job }
 import ./model { best_by_bundles }
 
 test "long strips fill the board as four bundles do" {
@@ -114,22 +113,6 @@ test "any job that holds no square of the item's longer side is optimal without 
   narrower =
     min(sheet.width - margins.left - margins.right, sheet.height - margins.top - margins.bottom)
   if narrower < longer { expect fit(job, budget: 0).is_optimal() }
-}
-
-// The strips are about half as long as the board, so one grid leaves much of it empty.
-fn strip_job(seed: u64, thinnest: Int, thickest: Int) -> Job {
-  var rng = random.new(seed)
-  (width, height) = [(2440, 2440), (2800, 2070), (2070, 2800), (3050, 2050)][rng.below(4)]
-  Job {
-    ..bare(width, height, 900 + rng.below(600), thinnest + rng.below(thickest - thinnest + 1)),
-    margins: Margins {
-      left: rng.below(20),
-      right: rng.below(20),
-      top: rng.below(20),
-      bottom: rng.below(20),
-    },
-    gaps: Gaps { horizontal: rng.below(2), vertical: rng.below(2) },
-  }
 }
 
 test "no pinwheel of four bundles beats the answer" (seed: u64) {

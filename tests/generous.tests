@@ -1,7 +1,8 @@
 // Budgets above the default, which should only be spent where that could gain a copy.
 
 import sheetfit { Gaps, Job, Margins, default_budget, fit }
-import ./helpers { bare }
+import ./helpers { bare, strip_job }
+import ./model { best_by_bundles }
 
 // The smaller budget comes first, since a search that went on with the largest would take minutes.
 test "a larger budget costs no more where a corner pattern is optimal" {
@@ -19,6 +20,14 @@ test "a larger budget costs no more where a corner pattern is optimal" {
     expect answer.steps <= usual.steps
     expect answer.pattern == usual.pattern and answer.is_optimal() and not answer.ran_out
   }
+}
+
+test "where four bundles meet the bound, a larger budget changes nothing" (seed: u64) {
+  job = strip_job(seed, 1, 7)
+  if best_by_bundles(job) < fit(job, budget: 0).upper_bound { return }
+
+  (usual, answer) = (fit(job), fit(job, 2 * default_budget))
+  expect answer.pattern == usual.pattern and answer.steps <= usual.steps
 }
 
 // Its best corner pattern holds 299. A search that started again would need more than this budget.

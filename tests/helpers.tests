@@ -42,6 +42,22 @@ pub fn mixed_job(seed: u64) -> Job {
   }
 }
 
+// The strips are about half as long as the board, so one grid leaves much of it empty.
+pub fn strip_job(seed: u64, thinnest: Int, thickest: Int) -> Job {
+  var rng = random.new(seed)
+  (width, height) = [(2440, 2440), (2800, 2070), (2070, 2800), (3050, 2050)][rng.below(4)]
+  Job {
+    ..bare(width, height, 900 + rng.below(600), thinnest + rng.below(thickest - thinnest + 1)),
+    margins: Margins {
+      left: rng.below(20),
+      right: rng.below(20),
+      top: rng.below(20),
+      bottom: rng.below(20),
+    },
+    gaps: Gaps { horizontal: rng.below(2), vertical: rng.below(2) },
+  }
+}
+
 pub fn expect_valid(job: Job, pattern: Pattern) {
   copies = pattern.copies()
   expect copies.size == pattern.count()
