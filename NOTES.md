@@ -22,6 +22,7 @@ None.
 16. A two-stage job's cuts take two stages at most, and no such pattern has more copies. That's so with any budget and at any size, and it never runs out.
 17. Centering moves every copy the same distance the same way. None is added, lost or turned.
 18. Centering a centered pattern changes nothing.
+19. If a corner pattern meets the bound of a job that rule 10 covers, a budget above the default changes nothing in the pattern, and costs me no more steps.
 
 ## Other rules
 - There are two gaps, between columns and between rows. They belong to the sheet, so they don't turn with a copy. Two copies are far enough apart if they keep either one.

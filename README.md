@@ -136,7 +136,9 @@ Jobs of up to a hundred copies mostly take a millisecond or less, and nearly all
 
 A *corner pattern* is four plain grids, one in each corner inside the margins, upright and turned by turns as you go round. Any of them may be empty. **With the default budget or more, a free job that allows turning gets at least as many copies as its best corner pattern, if a plain grid would hold at most 5,000 squares of the item's longer side.** Those squares keep the job's margins and gaps, and it doesn't matter how many copies of the item fit. For 1350 by 1 in 2601 by 2601, which holds one square, that's all 5,004, where the search alone finds 3,852.
 
-This work isn't charged to the budget. It's only done if the search falls short of the bound, and takes under a second on any job: microseconds for a few squares, and up to about 0.3 s for 5,000 in one row. With a smaller budget or more squares it's left out, so look at `shortfall()` when `ran_out` is true.
+This work isn't charged to the budget. It's only done if the search falls short of the bound or needs more than the default budget, and takes under a second on any job: microseconds for a few squares, and up to about 0.3 s for 5,000 in one row. With a smaller budget or more squares it's left out, so look at `shortfall()` when `ran_out` is true.
+
+**Where that promise holds and a corner pattern meets the upper bound, any larger budget gives the same pattern as the default, in no more steps and in about the same time.** So 1300 by 2 in 2440 by 2440 takes a fraction of a second even with `budget: Int.max_value()`. On other jobs the search goes on until it meets the bound, finishes or runs out.
 
 The upper bound, and the best split into two plain grids, are worked out even with a budget of 0. They take microseconds, or about 10 ms at the largest sizes. Nor is the budget charged for turning what the search found into a pattern, so that's kept even if the budget runs out.
 
@@ -167,6 +169,7 @@ These are proved for every job and budget.
 
 **The budget**
 - `steps` is never more than the budget. The search has one allowance for the whole call, and pays from it before it tries a split or a pinwheel. That the search does no more work than your budget is only partly proved, as the next section says.
+- Where corner patterns are promised and one meets the bound, the answer is optimal and `steps` is at most 200,000,000, however large the budget.
 - A two-stage job takes no steps, and never runs out.
 
 **No crashes**
@@ -181,6 +184,7 @@ A program that imports the package can't build on that last proof. `stet add` re
 - No two-stage pattern has more copies than a two-stage job's.
 - `ran_out` says whether the budget cut the search short.
 - A larger budget never gives fewer copies, and a budget above the default is really used.
+- Where corner patterns are promised and one meets the bound, a larger budget gives the default's own pattern, in no more steps than the default took.
 - The bound is tight for nearly all small jobs, and never looser than the area.
 
 **Stages and layout**
@@ -193,8 +197,9 @@ A program that imports the package can't build on that last proof. `stet add` re
 **Work, time and memory**
 - `steps` is all that the search was charged. Setting up the search, and working out bounds for parts of the sheet, are charged too. (The proof of the other charges only covers loops that call `count_try`, so a new loop has to call it.)
 - The search stops soon after its count meets the bound.
+- A small job that the search solves doesn't wait for the corner patterns, whatever its budget.
 - A call allocates at most 1.25 bytes for each step, and a few KB more, on jobs of each shape with budgets of up to a few million.
 - The largest jobs finish in time with the default budget, all three ways, including the work that isn't charged. Centering them takes under a second, and so do trying the corner patterns and listing the cuts for 100,000 copies. The figures for time and memory under "The budget" were measured by hand.
 
 ## How it works
-A copy and its gaps make a tile (src/tiles.stet). The search cuts only at positions that sums of the tiles' sides can reach (src/axis.stet), and fills a table with the best split or five-block pinwheel for each size of piece (src/search.stet). For a guillotine it leaves out the pinwheels, and for two stages it only needs the best two grids (src/two_grids.stet). The cuts come from sorting each piece's copies and looking for lanes between them (src/cuts.stet). The best corner pattern comes from trying each length for its four grids, and working out their thickness (src/corners.stet). The bound rescales the item to remove slack (src/bound.stet), and then counts marked diagonals (src/stripes.stet). The rules that the proofs refer to are in src/job.stet and src/guillotine.stet, and the longer proofs are in src/proofs/.
+A copy and its gaps make a tile (src/tiles.stet). The search cuts only at positions that sums of the tiles' sides can reach (src/axis.stet), and fills a table with the best split or five-block pinwheel for each size of piece (src/search.stet). For a guillotine it leaves out the pinwheels, and for two stages it only needs the best two grids (src/two_grids.stet). The cuts come from sorting each piece's copies and looking for lanes between them (src/cuts.stet). The best corner pattern comes from trying each length for its four grids, and working out their thickness (src/corners.stet). It's only worked out when the search ends short of the bound, or is about to go past the default budget (src/fallback.stet, src/budget.stet). The bound rescales the item to remove slack (src/bound.stet), and then counts marked diagonals (src/stripes.stet). The rules that the proofs refer to are in src/job.stet and src/guillotine.stet, and the longer proofs are in src/proofs/.

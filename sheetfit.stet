@@ -7,6 +7,7 @@ must not panic
 must terminate
 
 import ./src/answer
+import ./src/budget
 import ./src/job
 import ./src/pattern
 import ./src/tiles
@@ -33,7 +34,7 @@ pub type Direction = job.Direction
 // A step of the search takes a nanosecond or two, or pays for about one byte of memory.
 pub type Steps = Int where it >= 0
 
-pub const default_budget = answer.default_budget
+pub const default_budget = budget.default_budget
 
 // Returns the best pattern that it finds within the budget, and a count that none can exceed.
 pub fn fit(job: Job, budget: Steps = default_budget) -> Answer uses nothing {

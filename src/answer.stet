@@ -2,15 +2,14 @@
 
 import ./axis { Detail }
 import ./bound { job_bound, scales_for }
-import ./budget { Budget, OutOfSteps }
-import ./corners { corner_grids, count_squares }
+import ./budget { Budget, OutOfSteps, default_budget }
+import ./corners { count_squares }
+import ./fallback { Fallback }
 import ./job { Arrangement, Job, Mirror }
 import ./pattern { Pattern, fill, keep_better, plain_grid }
 import ./search { Table }
 import ./tiles { room_of, tiles_of }
 import ./two_grids { two_grids }
-
-pub const default_budget = 200_000_000
 
 // The corner patterns aren't charged to the budget, so they're only tried up to this many squares.
 const most_squares_for_corners = 5000
@@ -65,12 +64,14 @@ pub fn solve(job: Job, limit: Int) -> Answer {
   claim if job.cutting == :two_stages { result.steps == 0 and not result.ran_out }
   claim if job.may_turn and wants_corners(job, limit) {
     job.no_corner_pattern_beats(result.pattern.size())
+      and if job.a_corner_pattern_meets(result.upper_bound) { result.steps <= default_budget }
   }
 
   claim Budget.new.calls.size <= 1  // No stage starts again with a fresh budget.
 
   upper_bound = job_bound(job)
-  var best = plain_grid(job), budget = Budget(limit), ran_out = false
+  fallback = if wants_corners(job, limit) { Fallback(job, upper_bound) } else { none }
+  var best = plain_grid(job), budget = Budget(limit, fallback), ran_out = false
   keep_better(edit best, fill(job, two_grids(job)))
 
   // Two stages can only make strips whose copies all lie the same way. Sorted by that, they're two
@@ -86,8 +87,8 @@ pub fn solve(job: Job, limit: Int) -> Answer {
   // These come last, so a job that the search solves doesn't wait for them. Nor does a long roll
   // that holds no square, where they could take years: only one tile fits, so its grid is optimal.
   proof corners.bound_covers_corners(job, upper_bound)
-  if wants_corners(job, limit) and best.count() < upper_bound {
-    keep_better(edit best, fill(job, corner_grids(job)))
+  if best.count() < upper_bound and budget.fall_back() is some(in_corners) {
+    keep_better(edit best, in_corners)
   }
 
   ran_out = ran_out and best.count() < upper_bound
@@ -109,7 +110,7 @@ fn search(edit best: Pattern, upper_bound: Int, detail: Detail, edit budget: Bud
     best.can_be_guillotined()
   }
 
-  claim budget.limit == old budget.limit
+  claim budget.has_terms_of(old budget)
 
   job = best.job
   (room, tiles) = (room_of(job), tiles_of(job))

@@ -23,7 +23,7 @@ pub type Axis {
   claim every whole, rests in @rests { are_rests(@positions, whole, rests) }
 
 pub fn Axis.new(length: Span, a: Pitch, b: Pitch, detail: Detail, edit budget: Budget) -> Axis {
-  claim budget.limit == old budget.limit
+  claim budget.has_terms_of(old budget)
 
   sums = sums_up_to(length, a, b, edit budget)
   positions = match detail {
@@ -56,7 +56,7 @@ fn last_within(positions: [Span], length: Span) -> Size {
 
 // Lists each sum of any number of a's and b's once, in order.
 fn sums_up_to(length: Span, a: Pitch, b: Pitch, edit budget: Budget) -> List<Span> {
-  claim budget.limit == old budget.limit
+  claim budget.has_terms_of(old budget)
   claim if succeeds {
     never_fall_from_zero(result) and every sum in result { sum <= length }
   }

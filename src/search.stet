@@ -44,7 +44,7 @@ pub fn Table.new(
 ) -> Table {
   require scales.size <= most_scales
   claim if succeeds { result.has_no_pinwheel() }
-  claim budget.limit == old budget.limit
+  claim budget.has_terms_of(old budget)
 
   xs = Axis(room.width, tiles.first.width, tiles.second.width, detail, edit budget)
   ys = Axis(room.height, tiles.first.height, tiles.second.height, detail, edit budget)
@@ -61,7 +61,7 @@ fn Table.of_grids(
 ) -> Table {
   require scales.size <= most_scales
   claim if succeeds { result.has_no_pinwheel() }
-  claim budget.limit == old budget.limit
+  claim budget.has_terms_of(old budget)
 
   budget.spend_on_memory(xs.positions.size * ys.positions.size, bytes_per_piece)
   counts = xs.positions.map(width => ys.positions.map(height => tiles.grid_count(width, height)))
@@ -76,7 +76,7 @@ fn Table.of_grids(
 // It stops early once the room holds `enough` copies.
 pub fn Table.improve(edit self, enough: Int, edit budget: Budget) {
   claim @has_axes_of(old self)
-  claim budget.limit == old budget.limit
+  claim budget.has_terms_of(old budget)
 
   (last_i, last_j) = (@xs.positions.size - 1, @ys.positions.size - 1)
   var settled: i128 = 0, reach: i128 = 0
@@ -94,7 +94,7 @@ pub fn Table.improve(edit self, enough: Int, edit budget: Budget) {
 pub fn Table.improve_by_splits(edit self, edit budget: Budget) {
   claim if (old self).has_no_pinwheel() { @has_no_pinwheel() }
   claim @has_axes_of(old self)
-  claim budget.limit == old budget.limit
+  claim budget.has_terms_of(old budget)
 
   (last_i, last_j) = (@xs.positions.size - 1, @ys.positions.size - 1)
   for i in 1..last_i + 1 {
@@ -105,7 +105,7 @@ pub fn Table.improve_by_splits(edit self, edit budget: Budget) {
 // Tries splits in each piece whose effort is above `settled`, and pinwheels too if it's in reach.
 fn Table.sweep(edit self, settled: i128, reach: i128, edit budget: Budget) {
   claim @has_axes_of(old self)
-  claim budget.limit == old budget.limit
+  claim budget.has_terms_of(old budget)
 
   (last_i, last_j) = (@xs.positions.size - 1, @ys.positions.size - 1)
   for i in 1..last_i + 1 {
@@ -132,7 +132,7 @@ fn Table.try_splits(edit self, i: Size, j: Size, edit budget: Budget) {
   claim if (old self).has_no_pinwheel() { @has_no_pinwheel() }
   claim budget.credit() >= (old budget).credit()
   claim @has_axes_of(old self)
-  claim budget.limit == old budget.limit
+  claim budget.has_terms_of(old budget)
 
   budget.spend(i + j)
   budget.count_try()
@@ -230,7 +230,7 @@ fn Table.try_pinwheels(edit self, i: Size, j: Size, edit budget: Budget) {
   proved require @is_up_to_date(i, j)
   claim budget.credit() >= (old budget).credit()
   claim @has_axes_of(old self)
-  claim budget.limit == old budget.limit
+  claim budget.has_terms_of(old budget)
 
   bound = @bound_of(i, j, edit budget)
   var tops = List<Edge>()
@@ -252,7 +252,7 @@ fn Table.try_pinwheels(edit self, i: Size, j: Size, edit budget: Budget) {
 fn Table.bound_of(self, i: Size, j: Size, edit budget: Budget) -> Int {
   proved require @has_piece(i, j)
   claim budget.credit() >= (old budget).credit()
-  claim budget.limit == old budget.limit
+  claim budget.has_terms_of(old budget)
 
   (width, height) = (@xs.positions[i], @ys.positions[j])
   budget.spend((@scales.size + 1) * (4 * passes_per_scale(width, height, @tiles) + 16))
@@ -279,7 +279,7 @@ fn Table.better_pinwheel(
     @suits(i, j, choice) and choice.count == @held_by(i, j, choice.plan) > @counts[i][j]
   }
 
-  claim budget.limit == old budget.limit
+  claim budget.has_terms_of(old budget)
 
   budget.spend(2 * j)
   (across, below) = (@xs.rests[i], @ys.rests[j])

@@ -1,4 +1,4 @@
-// Runs the largest and most awkward jobs with the default budget, and prints how long each took.
+// Runs the largest and most awkward jobs, and prints how long each took.
 
 import sheetfit { Cutting, Dimensions, Gaps, Job, Pattern, default_budget, fit }
 
@@ -13,6 +13,9 @@ const time_limit_for_centering = 1s
 
 // The README promises this on any job. The slowest take about a third of it.
 const time_limit_for_corners = 1s
+
+// This is for jobs where a corner pattern is optimal. A search that went on would take minutes.
+const time_limit_for_largest_budget = 2s
 
 fn job_of(width: Int, height: Int, item_width: Int, item_height: Int) -> Job {
   Job {
@@ -50,15 +53,12 @@ fn is_cut_in_time(pattern: Pattern) -> Bool {
   took <= time_limit_for_cuts and (cuts is not none or pattern.job.cutting == :free)
 }
 
-// On these jobs the search runs out at once, so the time is that of the corner patterns.
-fn has_corners_in_time(job: Job) -> Bool {
+fn is_optimal_in_time(job: Job, budget: Int, limit: Duration) -> Bool {
   start = Clock.monotonic()
-  answer = fit(job)
+  answer = fit(job, budget)
   took = Clock.monotonic() - start
-  Console.print(
-    "corners of {job.sheet.width} by {job.sheet.height}: {answer.pattern.count()} copies, {took}"
-  )
-  took <= time_limit_for_corners and answer.is_optimal()
+  Console.print("{job.sheet}, budget {budget}: {answer.pattern.count()} copies, {took}")
+  took <= limit and answer.is_optimal()
 }
 
 fn main() -> u8 {
@@ -87,6 +87,7 @@ fn main() -> u8 {
     }
   }
 
+  // On these the search runs out at once, so the time is that of the corner patterns.
   strips = [
     job_of(6_750_900, 2565, 1350, 1),  // 5,000 squares in one row.
     job_of(2565, 6_750_900, 1350, 1),  // In one column.
@@ -96,7 +97,20 @@ fn main() -> u8 {
     job_of(most, 500, 600, 7),
   ]
 
-  if not strips.all(job => has_corners_in_time(job)) { return 1 }
+  for budget in [default_budget, Int.max_value()] {
+    if not strips.all(job => is_optimal_in_time(job, budget, time_limit_for_corners)) { return 1 }
+  }
+
+  boards = [
+    job_of(2440, 2440, 1300, 2),
+    job_of(2440, 1220, 700, 1),
+    job_of(3000, 3000, 1600, 3),
+    job_of(2601, 2601, 1350, 1),
+  ]
+
+  for job in boards {
+    if not is_optimal_in_time(job, Int.max_value(), time_limit_for_largest_budget) { return 1 }
+  }
 
   // No corner pattern brings these slats up to their bound, and the default can't pay for the
   // search that does.

@@ -1,7 +1,8 @@
 // Budgets above the default, which should only be spent where that could gain a copy.
 
 import sheetfit { Gaps, Job, Margins, default_budget, fit }
-import ./helpers { bare, strip_job }
+import sim
+import ./helpers { bare, mixed_job, strip_job }
 import ./model { best_by_bundles }
 
 // The smaller budget comes first, since a search that went on with the largest would take minutes.
@@ -47,4 +48,15 @@ test "a corner pattern that ties doesn't replace what the search found" {
   blocks = fit(job, each(default_budget, Int.max_value())).pattern.blocks
   expect blocks.map(block => (block.x, block.y, block.columns, block.rows, block.is_turned))
     == [(5, 5, 2, 5, true), (63, 5, 3, 8, false), (51, 247, 5, 1, true), (5, 235, 1, 2, false)]
+}
+
+// Working out a corner pattern allocates, and a budget below the default never does that work.
+test "a job that the search solves doesn't wait for the corner patterns" (seed: u64) {
+  job = mixed_job(seed)
+  if not fit(job, default_budget - 1).is_optimal() { return }
+
+  bytes = [default_budget - 1, default_budget, Int.max_value()].map(
+    budget => sim.bytes_allocated(() => { _ = fit(job, budget) })
+  )
+  expect bytes[1] == bytes[0] and bytes[2] == bytes[0]
 }
