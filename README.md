@@ -136,7 +136,7 @@ Jobs of up to a hundred copies mostly take a millisecond or less, and nearly all
 
 A *corner pattern* is four plain grids, one in each corner inside the margins, upright and turned by turns as you go round. Any of them may be empty. **With the default budget or more, a free job that allows turning gets at least as many copies as its best corner pattern, if a plain grid would hold at most 5,000 squares of the item's longer side.** Those squares keep the job's margins and gaps, and it doesn't matter how many copies of the item fit. For 1350 by 1 in 2601 by 2601, which holds one square, that's all 5,004, where the search alone finds 3,852.
 
-This work isn't charged to the budget. It's only done if the search falls short of the bound or needs more than the default budget, and takes under a second on any job: microseconds for a few squares, and up to about 0.3 s for 5,000 in one row. With a smaller budget or more squares it's left out, so look at `shortfall()` when `ran_out` is true.
+This work isn't charged to the budget. It's only done if the search falls short of the bound or needs more than the default budget, and takes under a second on any job: microseconds for a few squares, and up to about 0.2 s for 5,000 in one row. With a smaller budget or more squares it's left out, so look at `shortfall()` when `ran_out` is true.
 
 **Where that promise holds and a corner pattern meets the upper bound, any larger budget gives the same pattern as the default, in no more steps and in about the same time.** So 1300 by 2 in 2440 by 2440 takes a fraction of a second even with `budget: Int.max_value()`. On other jobs the search goes on until it meets the bound, finishes or runs out.
 

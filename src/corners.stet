@@ -34,6 +34,10 @@ data Corners {
 // The room, and the two ways that a tile can lie in it.
 data Floor { room: Rect, wide: Tile, tall: Tile }
 
+// For each number of tiles that fit end to end along one side of the room, how many turned ones fit
+// in the rest of it. Looking that up is quicker than dividing for every pattern.
+data Leftovers { tall_columns: List<Span>, wide_rows: List<Span> }
+
 // Counts the squares of the item's longer side in a plain grid. That's the most wide tiles that fit
 // across, times the most tall ones that fit down.
 pub fn count_squares(job: Job) -> Int {
@@ -75,9 +79,17 @@ fn Floor.best_corners(self) -> Corners {
     }
   }
 
-  var best = Corners {}
+  left = Leftovers {
+    tall_columns: leftovers(@room.width, @wide.width, @tall.width),
+    wide_rows: leftovers(@room.height, @tall.height, @wide.height),
+  }
+
+  var best = Corners {}, most: i128 = 0
   for upper in 0..@room.width / @wide.width + 1 {
+    invariant most == best.count()
+
     for lower in 0..upper + 1 {
+      invariant most == best.count()
       invariant every other: Corners {
         if @holds(other)
             and other.wide_columns.lower <= other.wide_columns.upper
@@ -86,26 +98,35 @@ fn Floor.best_corners(self) -> Corners {
         }
       }
 
-      corners = @best_with(Pair { upper, lower })
-      if corners.count() > best.count() { best = corners }
+      corners = @best_with(left, Pair { upper, lower })
+      if corners.count() > most { (best, most) = (corners, corners.count()) }
     }
   }
 
   best
 }
 
+fn leftovers(side: Span, long: Pitch, short: Pitch) -> List<Span> {
+  claim are_leftovers(result, side, long, short)
+
+  List.filled_by(side / long + 1, count => (side - count * long) / short)
+}
+
 // This is inline because a long roll calls it millions of times, with just four patterns to try.
-inline fn Floor.best_with(self, wide_columns: Pair) -> Corners {
+inline fn Floor.best_with(self, left: Leftovers, wide_columns: Pair) -> Corners {
+  proved require @has_leftovers(left)
   proved require wide_columns.fits(@wide.width, @room.width)
   claim @holds(result)
   claim every other: Corners {
     if @holds(other) and other.wide_columns == wide_columns { other.count() <= result.count() }
   }
 
-  most_rows = @room.height / @tall.height
-  var best = Corners {}
-  for upper in 0..most_rows + 1 {
-    for lower in 0..most_rows + 1 {
+  var best = Corners {}, most: i128 = 0
+  for upper in 0..left.wide_rows.size {
+    invariant most == best.count()
+
+    for lower in 0..left.wide_rows.size {
+      invariant most == best.count()
       invariant every other: Corners {
         if @holds(other)
             and other.wide_columns == wide_columns
@@ -114,8 +135,8 @@ inline fn Floor.best_with(self, wide_columns: Pair) -> Corners {
         }
       }
 
-      corners = @thickest(wide_columns, Pair { upper, lower })
-      if corners.count() > best.count() { best = corners }
+      corners = @thickest(left, wide_columns, Pair { upper, lower })
+      if corners.count() > most { (best, most) = (corners, corners.count()) }
     }
   }
 
@@ -124,7 +145,8 @@ inline fn Floor.best_with(self, wide_columns: Pair) -> Corners {
 
 // Each grid grows until it meets its neighbor, or the opposite grid if the two reach past each
 // other.
-inline fn Floor.thickest(self, wide_columns: Pair, tall_rows: Pair) -> Corners {
+inline fn Floor.thickest(self, left: Leftovers, wide_columns: Pair, tall_rows: Pair) -> Corners {
+  proved require @has_leftovers(left)
   proved require wide_columns.fits(@wide.width, @room.width)
   proved require tall_rows.fits(@tall.height, @room.height)
   claim @holds(result)
@@ -134,59 +156,53 @@ inline fn Floor.thickest(self, wide_columns: Pair, tall_rows: Pair) -> Corners {
     }
   }
 
-  (width, height) = (@room.width, @room.height)
-  across = Pair {
-    upper: width - wide_columns.upper * @wide.width,
-    lower: width - wide_columns.lower * @wide.width,
+  (columns, rows) = (left.tall_columns, left.wide_rows)
+  across = Pair { upper: columns[wide_columns.upper], lower: columns[wide_columns.lower] }
+  down = Pair { upper: rows[tall_rows.lower], lower: rows[tall_rows.upper] }
+  wide_ones_meet = wide_columns.total() >= columns.size
+  tall_ones_meet = tall_rows.total() >= rows.size
+  prove every other: Corners {
+    if @holds(other) and other.wide_columns == wide_columns and other.tall_rows == tall_rows {
+      other.wide_rows.fits_lines(down, rows[0], wide_ones_meet)
+        and other.tall_columns.fits_lines(across, columns[0], tall_ones_meet)
+    }
+  } by {
+    grids_fit_leftovers(self, left, other)
   }
 
-  down = Pair {
-    upper: height - tall_rows.lower * @tall.height,
-    lower: height - tall_rows.upper * @tall.height,
-  }
-
-  wide_ones_meet = wide_columns.total() * @wide.width > width
-  tall_ones_meet = tall_rows.total() * @tall.height > height
   Corners {
     wide_columns,
-    wide_rows: most_lines(wide_columns, @wide.height, down, height, wide_ones_meet),
-    tall_columns: most_lines(tall_rows, @tall.width, across, width, tall_ones_meet),
+    wide_rows: most_lines(wide_columns, down, rows[0], wide_ones_meet),
+    tall_columns: most_lines(tall_rows, across, columns[0], tall_ones_meet),
     tall_rows,
   }
 }
 
-// The best number of lines for two opposite grids, given the space that each has. If they meet then
-// they also share the whole side, and the one with the longer lines takes all that it can.
-inline fn most_lines(
-  lengths: Pair,
-  pitch: Pitch,
-  space: Pair,
-  side: Span,
-  they_meet: Bool,
-) -> Pair {
+// The best number of lines for two opposite grids, given the most that each has space for. If they
+// meet then they also share the whole side, and the one with the longer lines takes all that it
+// can.
+inline fn most_lines(lengths: Pair, space: Pair, side: Span, they_meet: Bool) -> Pair {
   proved require space.upper <= side and space.lower <= side
-  claim result.fits_lines(pitch, space, side, they_meet)
+  claim result.fits_lines(space, side, they_meet)
   claim every other: Pair {
-    if other.fits_lines(pitch, space, side, they_meet) {
-      other.times(lengths) <= result.times(lengths)
-    }
+    if other.fits_lines(space, side, they_meet) { other.times(lengths) <= result.times(lengths) }
   }
 
-  (upper, lower) = (space.upper / pitch, space.lower / pitch)
   if not they_meet {
-    Pair { upper, lower }
+    space
   } else if lengths.upper >= lengths.lower {
-    Pair { upper, lower: min(lower, side / pitch - upper) }
+    Pair { ..space, lower: min(space.lower, side - space.upper) }
   } else {
-    Pair { upper: min(upper, side / pitch - lower), lower }
+    Pair { ..space, upper: min(space.upper, side - space.lower) }
   }
 }
 
-fn Pair.total(self) -> Int { @upper + @lower }
+// Without `inline` on these three, a development build takes over twice as long.
+inline fn Pair.total(self) -> Int { @upper + @lower }
 
-fn Pair.times(self, other: Pair) -> Int { @upper * other.upper + @lower * other.lower }
+inline fn Pair.times(self, other: Pair) -> Int { @upper * other.upper + @lower * other.lower }
 
-fn Corners.count(self) -> i128 {
+inline fn Corners.count(self) -> i128 {
   i128(@wide_rows.times(@wide_columns)) + @tall_columns.times(@tall_rows)
 }
 

@@ -11,7 +11,7 @@ const time_limit_for_cuts = 1s
 // Centering takes microseconds, and would take years if it went through the most copies one by one.
 const time_limit_for_centering = 1s
 
-// The README promises this on any job. The slowest take about a third of it.
+// The README promises this on any job. The slowest take about a quarter of it.
 const time_limit_for_corners = 1s
 
 // This is for jobs where a corner pattern is optimal. A search that went on would take minutes.

@@ -20,10 +20,43 @@ spec fn Pair.fits(self, pitch: Int, length: Int) -> Bool {
   @upper * pitch <= length and @lower * pitch <= length
 }
 
-spec fn Pair.fits_lines(self, pitch: Int, space: Pair, side: Int, they_meet: Bool) -> Bool {
-  @upper * pitch <= space.upper
-    and @lower * pitch <= space.lower
-    and if they_meet { @total() * pitch <= side }
+spec fn Pair.fits_lines(self, space: Pair, side: Int, they_meet: Bool) -> Bool {
+  @upper <= space.upper and @lower <= space.lower and if they_meet { @total() <= side }
+}
+
+spec fn are_leftovers(counts: [Span], side: Span, long: Pitch, short: Pitch) -> Bool {
+  counts.size == side / long + 1
+    and every longs, shorts in counts { shorts == (side - longs * long) / short }
+}
+
+spec fn Floor.has_leftovers(self, left: Leftovers) -> Bool {
+  are_leftovers(left.tall_columns, @room.width, @wide.width, @tall.width)
+    and are_leftovers(left.wide_rows, @room.height, @tall.height, @wide.height)
+}
+
+// What holds says, in terms of the leftovers.
+proof fn grids_fit_leftovers(floor: Floor, left: Leftovers, corners: Corners) {
+  spec columns = left.tall_columns
+  spec rows = left.wide_rows
+  spec wide_columns = corners.wide_columns
+  spec wide_rows = corners.wide_rows
+  spec tall_columns = corners.tall_columns
+  spec tall_rows = corners.tall_rows
+
+  require floor.has_leftovers(left)
+
+  claim if floor.holds(corners) {
+    wide_columns.upper < columns.size
+      and tall_columns.upper <= columns[wide_columns.upper]
+      and wide_columns.lower < columns.size
+      and tall_columns.lower <= columns[wide_columns.lower]
+      and tall_rows.lower < rows.size
+      and wide_rows.upper <= rows[tall_rows.lower]
+      and tall_rows.upper < rows.size
+      and wide_rows.lower <= rows[tall_rows.upper]
+      and (wide_columns.total() < columns.size or wide_rows.total() <= rows[0])
+      and (tall_rows.total() < rows.size or tall_columns.total() <= columns[0])
+  }
 }
 
 // Whether two nested loops have already passed this pair.
