@@ -132,7 +132,7 @@ Listing the cuts isn't charged to the budget. It needs memory for every copy, an
 ## The budget
 `fit(job, budget: 1_000_000)` limits the search to that many steps, and the same call always gives the same answer. A step takes a nanosecond or two, and pays for about one byte of memory. So the default of 200,000,000 takes about half a second if it's all used, or nearer a second on the worst jobs, and up to 200 MB. A larger budget never gives fewer copies, but nothing else limits memory, so a huge budget on a large sheet can use it all.
 
-Jobs of up to a hundred copies mostly take a millisecond or less, and nearly all are proven optimal. With thousands of copies the default often runs out, typically within 0.1% of the bound. On long, thin items the search can fall much further short, so for a free job `fit` also tries corner patterns.
+Jobs of up to a hundred copies mostly take a millisecond or less, and nearly all are proven optimal. With thousands of copies the default often runs out, typically within 0.1% of the bound. When the search runs out, the same sheet given on its side may get a slightly different count. On long, thin items the search can fall much further short, so for a free job `fit` also tries corner patterns.
 
 A *corner pattern* is four plain grids, one in each corner inside the margins, upright and turned by turns as you go round. Any of them may be empty. **With the default budget or more, a free job that allows turning gets at least as many copies as its best corner pattern, if a plain grid would hold at most 5,000 squares of the item's longer side.** Those squares keep the job's margins and gaps, and it doesn't matter how many copies of the item fit. For 1350 by 1 in 2601 by 2601, which holds one square, that's all 5,004, where the search alone finds 3,852.
 
@@ -169,7 +169,7 @@ These are proved for every job and budget.
 
 **The budget**
 - `steps` is never more than the budget. The search has one allowance for the whole call, and pays from it before it tries a split or a pinwheel. That the search does no more work than your budget is only partly proved, as the next section says.
-- Where corner patterns are promised and one meets the bound, the answer is optimal and `steps` is at most 200,000,000, however large the budget.
+- Where corner patterns are promised and one meets the bound, the answer is optimal and `steps` is at most the default budget, however large yours is.
 - A two-stage job takes no steps, and never runs out.
 
 **No crashes**

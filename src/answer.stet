@@ -84,8 +84,8 @@ pub fn solve(job: Job, limit: Int) -> Answer {
     }
   }
 
-  // These come last, so a job that the search solves doesn't wait for them. Nor does a long roll
-  // that holds no square, where they could take years: only one tile fits, so its grid is optimal.
+  // The corner patterns come last, so a job that the search solves doesn't wait for them. Nor does
+  // a roll that holds no square, where they could take years, since its plain grid is optimal.
   proof corners.bound_covers_corners(job, upper_bound)
   if best.count() < upper_bound and budget.fall_back() is some(in_corners) {
     keep_better(edit best, in_corners)
