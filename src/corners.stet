@@ -89,7 +89,6 @@ fn Floor.best_corners(self) -> Corners {
     invariant most == best.count()
 
     for lower in 0..upper + 1 {
-      invariant most == best.count()
       invariant every other: Corners {
         if @holds(other)
             and other.wide_columns.lower <= other.wide_columns.upper
@@ -126,7 +125,6 @@ inline fn Floor.best_with(self, left: Leftovers, wide_columns: Pair) -> Corners 
     invariant most == best.count()
 
     for lower in 0..left.wide_rows.size {
-      invariant most == best.count()
       invariant every other: Corners {
         if @holds(other)
             and other.wide_columns == wide_columns
