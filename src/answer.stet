@@ -62,7 +62,7 @@ pub fn solve(job: Job, limit: Int) -> Answer {
   claim result.pattern.job == job
   claim 0 <= result.steps <= limit
   claim if job.cutting == :two_stages { result.steps == 0 and not result.ran_out }
-  claim if job.may_turn and wants_corners(job, limit) {
+  claim if wants_corners(job, limit) {
     job.no_corner_pattern_beats(result.pattern.size())
       and if job.a_corner_pattern_meets(result.upper_bound) { result.steps <= default_budget }
   }
@@ -99,6 +99,7 @@ pub fn solve(job: Job, limit: Int) -> Answer {
 // for.
 fn wants_corners(job: Job, limit: Int) -> Bool {
   job.cutting == :free
+    and job.may_turn
     and limit >= default_budget
     and count_squares(job) <= most_squares_for_corners
 }
