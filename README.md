@@ -77,9 +77,9 @@ fn main() {
 
 This prints `9 cartons, and the first is at (75, 25)`.
 - The copies move as a whole, until their *outline*, the smallest rectangle around them all, is as far from each edge of the sheet as from the opposite one. An odd unit of space goes to the right, or below.
-- **The margins still hold.** If uneven margins are in the way, the outline stops at the margin, short of the middle.
+- **The margins still hold.** If uneven margins are in the way, the outline stops at the margin, short of the middle. Across and down are settled separately.
 - The result is a pattern like any other, with the same job, and with its blocks and copies in the same order. An empty pattern stays empty.
-- Mirror images are taken inside the margins, so with uneven margins they can move off center. To get a centered one, mirror first, as in `pattern.mirrored(:left_right).centered()`.
+- Mirror images are taken inside the margins, which stay where they are. So with uneven margins or an odd unit of space they can move off center. To get a centered one, mirror first, as in `pattern.mirrored(:left_right).centered()`.
 
 Centering isn't charged to the budget. It only looks at the blocks, so it's quick however many copies they hold.
 

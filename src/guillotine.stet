@@ -50,8 +50,9 @@ pub spec fn are_among(some_copies: [Placement], copies: [Placement]) -> Bool {
   every one in some_copies { copies.has(one) }
 }
 
-// Rule 13. Lanes divide the copies, piece by piece, down to single ones exactly if no group of them
-// is locked: such a group would stay in one piece for good, and any other piece has a lane.
+// "Cuts" in NOTES.md, on which patterns have them. Lanes divide the copies, piece by piece, down to
+// single ones exactly if no group of them is locked: such a group would stay in one piece for good,
+// and any other piece has a lane.
 pub spec fn can_be_guillotined(copies: [Placement], gaps: Gaps) -> Bool {
   every group: Arrangement {
     if are_among(group.copies, copies) { not are_locked(group.copies, gaps) }
@@ -105,7 +106,7 @@ pub spec fn can_be_made(job: Job, cuts: [Cut]) -> Bool {
   }
 }
 
-// Rule 12.
+// "Cuts" in NOTES.md, on what happens when they're made in order.
 pub spec fn free_the_copies(cuts: [Cut], job: Job, copies: [Placement]) -> Bool {
   can_be_made(job, cuts) and every one in copies {
     pieces_after(job, cuts).has(paper_of(one))

@@ -48,7 +48,7 @@ pub data Cut { stage: Int, direction: Direction, position: Int, start: Int, end:
 
 // The rest of this file defines the words that the claims use. None of the code calls it.
 
-// Rule 1, for one copy.
+// "Valid copies" in NOTES.md, for one copy.
 pub spec fn Job.accepts(self, one: Placement) -> Bool {
   has_item_size = if one.is_turned {
     @may_turn and one.width == @item.height and one.height == @item.width
@@ -66,7 +66,7 @@ pub spec fn Job.is_inside_margins(self, one: Placement) -> Bool {
     and one.y + one.height <= @sheet.height - @margins.bottom
 }
 
-// Rule 2, for two copies.
+// "Valid copies" in NOTES.md, for two copies.
 pub spec fn Gaps.separate(self, a: Placement, b: Placement) -> Bool {
   a.x + a.width + @horizontal <= b.x
     or b.x + b.width + @horizontal <= a.x
@@ -84,7 +84,7 @@ pub spec fn Job.allows(self, copies: [Placement]) -> Bool {
 // A sheet can hold more copies than that, and a list in a spec type has no limit.
 pub spec data Arrangement { copies: List<Placement> }
 
-// Rule 4: no arrangement that the job allows has more copies than this.
+// "Upper bound" in NOTES.md: no arrangement that the job allows has more copies than this.
 pub spec fn Job.nothing_beats(self, count: Int) -> Bool {
   every other: Arrangement {
     if @allows(other.copies) { other.copies.size <= count }
@@ -103,7 +103,7 @@ pub spec fn in_line(length: Int, side: Side, gap: Length) -> Int {
   if length < side { 0 } else { 1 + (length - side) / (side + gap) }
 }
 
-// Rule 3: no plain grid that the job allows has more copies than this.
+// "Count" in NOTES.md: no plain grid that the job allows has more copies than this.
 pub spec fn Job.no_grid_beats(self, count: Int) -> Bool {
   count >= @plain_grid(@item.width, @item.height)
     and if @may_turn { count >= @plain_grid(@item.height, @item.width) }
@@ -184,25 +184,25 @@ pub spec fn has_room_for(job: Job, pattern: CornerPattern) -> Bool {
   }
 }
 
-// Rule 10's limit: the squares in a plain grid, if their side is the item's longer one.
+// What "Corner patterns" in NOTES.md limits: the squares of the item's longer side in a plain grid.
 pub spec fn Job.squares_in_grid(self) -> Int {
   side = max(@item.width, @item.height)
   @plain_grid(side, side)
 }
 
-// Rule 10: no corner pattern that there's room for has more copies than this.
+// "Corner patterns" in NOTES.md: no corner pattern that fits has more copies than this.
 pub spec fn Job.no_corner_pattern_beats(self, count: Int) -> Bool {
   every pattern: CornerPattern {
     if has_room_for(self, pattern) { pattern.count() <= count }
   }
 }
 
-// Rule 19: there's room for a corner pattern with this many copies, or more.
+// Whether there's room for a corner pattern with this many copies, or more.
 pub spec fn Job.a_corner_pattern_meets(self, count: Int) -> Bool {
   not @no_corner_pattern_beats(count - 1)
 }
 
-// Rule 10 would say less if has_room_for were too strict. These bundles are exactly a gap apart.
+// The rule would say less if has_room_for were too strict. These bundles are exactly a gap apart.
 pub proof fn four_bundles_are_a_corner_pattern(is_top_left_turned: Bool) {
   spec job = Job {
     sheet: Dimensions { width: 2437, height: 2440 },
@@ -224,7 +224,8 @@ pub proof fn four_bundles_are_a_corner_pattern(is_top_left_turned: Bool) {
   })
 }
 
-// Rule 6, for one copy: its image is as far from one margin as it is from the opposite one.
+// "Valid copies" in NOTES.md: a copy's image is as far from one margin as the copy is from the
+// opposite one.
 pub spec fn Job.reflects(self, mirror: Mirror, one: Placement, image: Placement) -> Bool {
   to_right = @sheet.width - @margins.right - (one.x + one.width)
   below = @sheet.height - @margins.bottom - (one.y + one.height)
@@ -243,7 +244,8 @@ pub spec fn are_moved_by(copies: [Placement], moved: [Placement], across: Int, d
   moved.size == copies.size and every at, one in copies { one.is_moved_to(moved[at], across, down) }
 }
 
-// Rule 17: these are the same copies in the same order, and each has moved just as the first has.
+// "Centering" in NOTES.md: these are the same copies in the same order, and each has moved just as
+// the first has.
 pub spec fn are_moved_together(copies: [Placement], moved: [Placement]) -> Bool {
   if copies.is_empty() or moved.is_empty() { return copies.size == moved.size }
   are_moved_by(copies, moved, moved[0].x - copies[0].x, moved[0].y - copies[0].y)

@@ -295,7 +295,8 @@ spec fn Block.start_of_row(self, job: Job, row: Int, columns: Int) -> [Placement
   @start_of_row(job, row, columns - 1) + [@copy_at(job, columns - 1, row)]
 }
 
-// Rules 1 and 2, for a caller that reads the blocks: for one copy, and for any other beside it.
+// "Valid copies" in NOTES.md, for a caller that reads the blocks: for one copy, and for any other
+// beside it.
 pub proof fn copy_at_keeps_the_rules(pattern: Pattern, at: Size, column: Size, row: Size) {
   require at < pattern.blocks.size
   require column < pattern.blocks[at].columns, row < pattern.blocks[at].rows
@@ -313,7 +314,7 @@ pub proof fn copy_at_keeps_the_rules(pattern: Pattern, at: Size, column: Size, r
   }
 }
 
-// Rules 1 to 3, for all of the copies together.
+// "Valid copies" and "Count" in NOTES.md, for all of the copies together.
 pub proof fn blocks_keep_the_rules(pattern: Pattern) {
   claim pattern.job.allows(pattern.placements())
   claim pattern.placements().size == pattern.size()
@@ -321,7 +322,7 @@ pub proof fn blocks_keep_the_rules(pattern: Pattern) {
   first_blocks_keep_the_rules(pattern, pattern.blocks.size)
 }
 
-// Rule 18.
+// "Centering" in NOTES.md.
 pub proof fn centering_again_changes_nothing(pattern: Pattern) {
   claim pattern.centered().centered() == pattern.centered()
 }
@@ -338,7 +339,8 @@ pub spec fn Pattern.yields_to_grids(self) -> Bool {
   }
 }
 
-// Rule 6: this has the reflection of each of the original's copies, and no more copies than those.
+// "Valid copies" in NOTES.md: this has the reflection of each of the original's copies, and no more
+// copies than those.
 pub spec fn Pattern.is_image_of(self, original: Pattern, mirror: Mirror) -> Bool {
   @job == original.job
     and @size() == original.size()
