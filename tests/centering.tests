@@ -54,6 +54,14 @@ test "the middle is the sheet's, even with uneven margins" {
   expect copy_corners(pattern.centered())[0] == (21, 11)
 }
 
+test "mirroring can move a centered pattern off center, and centering brings it back" {
+  centered =
+    fit(Job { ..cards, margins: Margins { ..Margins.all(5), left: 12 } }).pattern.centered()
+  image = centered.mirrored(:left_right)
+  expect block_corners(centered) == [(21, 11)] and block_corners(image) == [(28, 11)]
+  expect block_corners(image.centered()) == [(21, 11)]
+}
+
 test "a margin that's in the way stops the outline" {
   (margins, corner) = each(
     (Margins { left: 30 }, (30, 11)),

@@ -36,6 +36,29 @@ test "bundles keep uneven margins and gaps, and so do their mirror images" {
   for pattern in [answer.pattern] + answer.mirror_images() { expect_valid(job, pattern) }
 }
 
+const strips_in_margins = Job {
+  ..bare(2631, 2621, 1350, 1),
+  margins: Margins { left: 10, right: 20, top: 15, bottom: 5 },
+}
+
+test "bundles are pushed into their corners, and centering leaves them there" {
+  pattern = fit(strips_in_margins).pattern
+  expect pattern.blocks.map(block => (block.x, block.y, block.count(), block.is_turned)) == [
+    (10, 15, 1251, false),
+    (1360, 15, 1251, true),
+    (1261, 1365, 1251, false),
+    (10, 1266, 1251, true),
+  ]
+
+  expect pattern.centered() == pattern
+}
+
+test "a budget of just a corner pattern's steps doesn't get that pattern" {
+  expect fit(strips_in_margins).steps == 27_425_080
+  answer = fit(strips_in_margins, budget: 27_425_080)
+  expect answer.pattern.count() == 3852 and answer.ran_out
+}
+
 test "bundles are used even if they fall short of the bound" {
   job = Job {
     ..bare(2070, 2800, 1041, 6),

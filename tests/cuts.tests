@@ -19,6 +19,17 @@ test "the first stage goes the way that takes fewer cuts, in a mirror image too"
       + xs.flat_map(x => [vertical(2, x, 7, 27), vertical(2, x, 30, 50)])
 }
 
+test "a mirror image's cuts may start the other way" {
+  job = Job { ..bare(65, 45, 30, 20), margins: Margins { bottom: 2 }, may_turn: false }
+  cuts = cuts_of(job)
+  expect cuts.size == 6
+  expect cuts.filter(cut => cut.stage == 1) == [30, 60].map(x => vertical(1, x, 0, 45))
+
+  mirrored = fit(job).pattern.mirrored(:top_bottom).cuts() else never
+  expect mirrored.size == 7
+  expect mirrored.filter(cut => cut.stage == 1) == [3, 23, 43].map(y => horizontal(1, y, 0, 65))
+}
+
 test "margins are cut off, and a tie starts vertically" {
   pattern = fit(Job { ..bare(70, 50, 30, 20), margins: Margins.all(5), may_turn: false }).pattern
   expect pattern.count() == 4

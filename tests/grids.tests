@@ -19,6 +19,17 @@ test "a gap is needed between copies, and not beside a margin" {
   expect fit(Job { ..job, gaps: Gaps.both(3) }).pattern.count() == 1
 }
 
+test "gaps don't turn with a copy" {
+  job = Job { ..bare(45, 61, 30, 20), gaps: Gaps { horizontal: 5, vertical: 1 } }
+  answer = fit(job)
+  expect answer.pattern.copies().map(one => (one.x, one.y, one.is_turned))
+    == [(0, 0, true), (25, 0, true), (0, 31, true), (25, 31, true)]
+  expect answer.is_optimal()
+
+  swapped = fit(Job { ..job, gaps: Gaps { horizontal: 1, vertical: 5 } })
+  expect swapped.pattern.count() == 3 and swapped.is_optimal()
+}
+
 test "copies are turned only if that's allowed" {
   job = bare(6, 10, 10, 3)
   expect fit(job).pattern.copies().map(one => one.is_turned) == [true, true]

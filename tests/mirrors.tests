@@ -42,3 +42,20 @@ test "uneven margins stay where they are" {
   corners = answer.mirror_images().map(image => (image.blocks[0].x, image.blocks[0].y))
   expect corners == [(8, 0), (5, 2), (8, 2)]
 }
+
+test "a grid of squares is mirrored into each of the other corners" {
+  answer = fit(bare(271, 271, 100, 100))
+  expect answer.pattern.count() == 4 and answer.is_optimal()
+  blocks = ([answer.pattern] + answer.mirror_images()).map(
+    pattern => pattern.blocks.map(block => (block.x, block.y, block.is_turned))
+  )
+  expect blocks == [[(0, 0, false)], [(71, 0, false)], [(0, 71, false)], [(71, 71, false)]]
+}
+
+test "an empty pattern still has three mirror images, each with an empty list of cuts" {
+  images = fit(bare(30, 20, 31, 20)).mirror_images()
+  expect images.size == 3
+  for image in images {
+    expect image.blocks.is_empty() and image.cuts() is some(cuts) and cuts.is_empty()
+  }
+}

@@ -57,6 +57,12 @@ test "a sheet that's too large to search still gets an answer" {
   expect answer.ran_out and answer.pattern.blocks.size == 2
 }
 
+test "a sheet on its side may get another count when the search runs out" {
+  (standing, lying) = (fit(bare(1220, 4500, 35, 516)), fit(bare(4500, 1220, 516, 35)))
+  expect standing.pattern.count() == 300 and standing.is_optimal()
+  expect lying.pattern.count() == 299 and lying.ran_out
+}
+
 test "four copies wind around a hole" {
   expect fit(bare(5, 5, 3, 2)).pattern.copies().map(one => (one.x, one.y, one.is_turned))
     == [(0, 0, false), (3, 0, true), (2, 3, false), (0, 2, true)]
