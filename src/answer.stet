@@ -2,17 +2,13 @@
 
 import ./axis { Detail }
 import ./bound { job_bound, scales_for }
-import ./budget { Budget, OutOfSteps, default_budget }
-import ./corners { count_squares }
-import ./fallback { Fallback }
+import ./budget { Budget, Checkpoint, OutOfSteps, default_budget }
+import ./corner_rule { CornerRule, bound_covers_corners, wants_corners }
 import ./job { Arrangement, Job, Mirror }
 import ./pattern { Pattern, fill, keep_better, plain_grid }
 import ./search { Table }
 import ./tiles { room_of, tiles_of }
 import ./two_grids { two_grids }
-
-// The corner patterns aren't charged to the budget, so they're only tried up to this many squares.
-const most_squares_for_corners = 5000
 
 pub type Answer {
   pub readonly pattern: Pattern,  // The best that was found.
@@ -70,8 +66,8 @@ pub fn solve(job: Job, limit: Int) -> Answer {
   claim Budget.new.calls.size <= 1  // No stage starts again with a fresh budget.
 
   upper_bound = job_bound(job)
-  fallback = if wants_corners(job, limit) { Fallback(job, upper_bound) } else { none }
-  var best = plain_grid(job), budget = Budget(limit, fallback), ran_out = false
+  var budget = Budget(limit, CornerRule(job, limit, upper_bound))
+  var best = plain_grid(job), ran_out = false
   keep_better(edit best, fill(job, two_grids(job)))
 
   // Two stages can only make strips whose copies all lie the same way. Sorted by that, they're two
@@ -84,28 +80,22 @@ pub fn solve(job: Job, limit: Int) -> Answer {
     }
   }
 
-  // The corner patterns come last, so a job that the search solves doesn't wait for them. Nor does
-  // a roll that holds no square, where they could take years, since its plain grid is optimal.
-  proof corners.bound_covers_corners(job, upper_bound)
-  if best.count() < upper_bound and budget.fall_back() is some(in_corners) {
-    keep_better(edit best, in_corners)
-  }
+  steps = budget.spent
+  var rule = budget.into_checkpoint()
+  proof bound_covers_corners(job, upper_bound)
+  rule.improve(edit best)
 
   ran_out = ran_out and best.count() < upper_bound
-  Answer { pattern: best, upper_bound, steps: budget.spent, ran_out }
-}
-
-// A budget below the default asks for a quick answer, so it gets no more work that it doesn't pay
-// for.
-fn wants_corners(job: Job, limit: Int) -> Bool {
-  job.cutting == :free
-    and job.may_turn
-    and limit >= default_budget
-    and count_squares(job) <= most_squares_for_corners
+  Answer { pattern: best, upper_bound, steps, ran_out }
 }
 
 // What was found before the budget ran out is still kept.
-fn search(edit best: Pattern, upper_bound: Int, detail: Detail, edit budget: Budget) {
+fn search(
+  edit best: Pattern,
+  upper_bound: Int,
+  detail: Detail,
+  edit budget: Budget<any Checkpoint>,
+) {
   claim best == old best or (best.job == old best.job and best.size() > (old best).size())
   claim if best.job.cutting != :free and (old best).can_be_guillotined() {
     best.can_be_guillotined()

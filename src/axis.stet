@@ -4,7 +4,7 @@
 // Fewer positions than that are needed: a cut loses nothing by moving on to the last such sum that
 // still leaves the same sum on its other side. Scheithauer and Terno call these raster points.
 
-import ./budget { Budget }
+import ./budget { Budget, Checkpoint }
 import ./job { max_length }
 import ./tiles { Pitch, Span }
 
@@ -22,7 +22,13 @@ pub type Axis {
   claim rise_from_zero(@positions) and @rests.size == @positions.size <= 2 * max_length + 1
   claim every whole, rests in @rests { are_rests(@positions, whole, rests) }
 
-pub fn Axis.new(length: Span, a: Pitch, b: Pitch, detail: Detail, edit budget: Budget) -> Axis {
+internal fn Axis.new(
+  length: Span,
+  a: Pitch,
+  b: Pitch,
+  detail: Detail,
+  edit budget: Budget<any Checkpoint>,
+) -> Axis {
   claim budget.has_terms_of(old budget)
 
   sums = sums_up_to(length, a, b, edit budget)
@@ -55,7 +61,7 @@ fn last_within(positions: [Span], length: Span) -> Size {
 }
 
 // Lists each sum of any number of a's and b's once, in order.
-fn sums_up_to(length: Span, a: Pitch, b: Pitch, edit budget: Budget) -> List<Span> {
+fn sums_up_to(length: Span, a: Pitch, b: Pitch, edit budget: Budget<any Checkpoint>) -> List<Span> {
   claim budget.has_terms_of(old budget)
   claim if succeeds {
     never_fall_from_zero(result) and every sum in result { sum <= length }

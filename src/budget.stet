@@ -2,49 +2,59 @@
 //
 // The search calls count_try for each thing that it tries, and has to prove there that it has
 // already paid. That ties what's spent to the work, and costs nothing at run time.
-
-import ./fallback { Fallback }
-import ./pattern { Pattern }
+//
+// Code that takes a Budget is generic, so it's `internal` and not `pub`. Otherwise `must not panic`
+// would have to hold for any Checkpoint that an importer might write.
 
 pub const default_budget = 200_000_000
 
+// The one place where a search can be stopped short of its limit.
+internal trait Checkpoint: Owned {
+  // How many steps a search may spend before the checkpoint is asked.
+  const steps: Int
+
+  // The charge that would pass those steps asks this. It may be slow, and takes no steps itself.
+  stops_search(edit self) -> Bool
+    claim result == @will_stop() and @has_terms_of(old self)
+
+  spec will_stop(self) -> Bool
+
+  // Whether the two are the same, apart from what they've worked out so far.
+  spec has_terms_of(self, other: Self) -> Bool
+}
+
 // It's unique so that no work can be charged to a copy.
-pub unique type Budget {
+internal unique type Budget<C: Checkpoint> {
   pub readonly limit: Int,
   pub readonly spent: Int,
   pub readonly tries: ProofOnly<Int>,
-  pub readonly fallback: Fallback?,
+  pub readonly checkpoint: C,
 }
   claim 0 <= @tries <= @spent <= @usable()
 
 pub data OutOfSteps {}
 
-pub fn Budget.new(limit: Int, take fallback: Fallback? = none) -> Budget {
+internal fn Budget.new(limit: Int, take checkpoint: C) -> Budget<C> {
   require limit >= 0
   claim result.limit == limit and result.spent == 0
 
-  Budget { limit, spent: 0, tries: proof_only(0), fallback }
+  Budget { limit, spent: 0, tries: proof_only(0), checkpoint }
 }
 
-// If the fallback is optimal then no step past the default could gain a copy, so this fails just
-// where the default would. It's settled here because a search that has stopped can't be resumed.
-pub fn Budget.spend(edit self, steps: Int) fails OutOfSteps {
+// The checkpoint is asked from here because a search that has stopped can't be resumed.
+internal fn Budget.spend(edit self, steps: Int) fails OutOfSteps {
   require steps >= 0
   claim @has_terms_of(old self) and @tries == old @tries
   claim fails == (old @spent + steps > @usable())
   claim @spent == old @spent + if succeeds { steps } else { 0 }
 
   if steps > @limit - @spent { fail OutOfSteps {} }
-  passes_default = @spent <= default_budget < @spent + steps
-  if passes_default and edit @fallback is some(fallback) and fallback.is_optimal() {
-    fail OutOfSteps {}
-  }
-
+  if @spent <= C.steps < @spent + steps and @checkpoint.stops_search() { fail OutOfSteps {} }
   @spent += steps
 }
 
 // Memory costs a step for each byte, so a budget also limits how much a search allocates.
-pub fn Budget.spend_on_memory(edit self, items: Int, bytes_each: Int) fails OutOfSteps {
+internal fn Budget.spend_on_memory(edit self, items: Int, bytes_each: Int) fails OutOfSteps {
   require items >= 0, bytes_each >= 0
   claim @has_terms_of(old self) and @tries == old @tries
   claim @spent == old @spent + if succeeds { items * bytes_each } else { 0 }
@@ -53,33 +63,24 @@ pub fn Budget.spend_on_memory(edit self, items: Int, bytes_each: Int) fails OutO
   @spend(items.checked_mul(bytes_each) else fail OutOfSteps {})
 }
 
-pub inline fn Budget.count_try(edit self) {
+internal inline fn Budget.count_try(edit self) {
   proved require @credit() > 0
   claim @has_terms_of(old self) and @spent == old @spent and @tries == old @tries + 1
 
   @tries = proof_only(@tries + 1)
 }
 
-// The fallback's pattern, if there is one.
-pub fn Budget.fall_back(edit self) -> Pattern? {
-  if edit @fallback is some(fallback) { fallback.pattern() } else { none }
-}
+// Ends the budget, and gives back the checkpoint with whatever it has worked out.
+internal fn Budget.into_checkpoint(take self) -> C { take @checkpoint }
 
-// Whether the two have the same limit and fall back on the same pattern, found yet or not.
-pub spec fn Budget.has_terms_of(self, other: Budget) -> Bool {
-  @limit == other.limit
-    and @fallback?.job == other.fallback?.job
-    and @fallback?.upper_bound == other.fallback?.upper_bound
+internal spec fn Budget.has_terms_of(self, other: Budget<C>) -> Bool {
+  @limit == other.limit and @checkpoint.has_terms_of(other.checkpoint)
 }
 
 // The part of the limit that can be spent.
-pub spec fn Budget.usable(self) -> Int {
-  if @fallback is some(fallback) and fallback.meets_bound() {
-    min(@limit, default_budget)
-  } else {
-    @limit
-  }
+internal spec fn Budget.usable(self) -> Int {
+  if @checkpoint.will_stop() { min(@limit, C.steps) } else { @limit }
 }
 
 // The steps that have been paid for, and not yet used by a try.
-pub spec fn Budget.credit(self) -> Int { @spent - @tries }
+internal spec fn Budget.credit(self) -> Int { @spent - @tries }

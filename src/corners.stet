@@ -1,5 +1,6 @@
 // Finds the best corner pattern, which is a plain grid in each corner of the room. That suits long,
 // thin items, which have so many positions that the search may never reach a pinwheel.
+// corner_rule.stet decides when this is done.
 //
 //          +--------+------+
 //          |  wide  |      |
@@ -15,8 +16,7 @@
 part proofs/corners
 
 import ./division { Division }
-import ./job { CornerPattern, Dimensions, Grid, Job, has_room_for }
-import ./pattern { blocks_keep_the_rules, fill }
+import ./job { CornerPattern, Grid, Job, has_room_for }
 import ./tiles { Pitch, Rect, Span, Tile, Tiles, room_of, tile_of, tiles_of, total_area }
 
 // A number for each of two grids in opposite corners.
@@ -38,18 +38,7 @@ data Floor { room: Rect, wide: Tile, tall: Tile }
 // in the rest of it. Looking that up is quicker than dividing for every pattern.
 data Leftovers { tall_columns: List<Span>, wide_rows: List<Span> }
 
-// Counts the squares of the item's longer side in a plain grid. That's the most wide tiles that fit
-// across, times the most tall ones that fit down.
-pub fn count_squares(job: Job) -> Int {
-  claim result == job.squares_in_grid()
-
-  side = max(job.item.width, job.item.height)
-  squares = Job { ..job, item: Dimensions { width: side, height: side } }
-  proof tiles.grids_agree(squares, false)
-  tile_of(squares, false).grid_count(room_of(job).width, room_of(job).height)
-}
-
-// The work grows with the square of count_squares, unless that's 0.
+// The work grows with the square of job.squares_in_grid(), unless that's 0.
 pub fn corner_grids(job: Job) -> Division {
   claim result.room == room_of(job)
   claim if job.may_turn {
@@ -223,13 +212,4 @@ fn Floor.in_corner(self, width: Span, height: Span, at_right: Bool, at_bottom: B
   x = if at_right { @room.x + @room.width - width } else { @room.x }
   y = if at_bottom { @room.y + @room.height - height } else { @room.y }
   Rect { x, y, width, height }
-}
-
-// The best corner pattern is one of the arrangements that a bound covers.
-pub proof fn bound_covers_corners(job: Job, bound: Int) {
-  require job.nothing_beats(bound)
-  claim if job.may_turn { job.no_corner_pattern_beats(bound) }
-
-  spec best = fill(job, corner_grids(job))
-  blocks_keep_the_rules(best)
 }

@@ -1,5 +1,6 @@
 import random
 import ./job { Gaps, Margins }
+import ./pattern { fill }
 import /tests/helpers { bare, expect_valid }
 import /tests/model { best_by_corners }
 

@@ -6,7 +6,7 @@ part proofs/search
 
 import ./axis { Axis, Detail }
 import ./bound { Scale, most_scales, passes_per_scale, upper_bound }
-import ./budget { Budget }
+import ./budget { Budget, Checkpoint }
 import ./division { Cut, Division, Hub, can_be_parted, cutting_takes_a_pass, passes_left }
 import ./tiles { Rect, Span, Tiles }
 
@@ -35,12 +35,12 @@ pub type Table {
   // Every plan fits its piece, and no entry is large enough for a sum of them to overflow.
   claim are_sound(@xs.positions, @ys.positions, @counts, @blocks, @plans)
 
-pub fn Table.new(
+internal fn Table.new(
   room: Rect,
   tiles: Tiles,
   take scales: List<Scale>,
   detail: Detail,
-  edit budget: Budget,
+  edit budget: Budget<any Checkpoint>,
 ) -> Table {
   require scales.size <= most_scales
   claim if succeeds { result.has_no_pinwheel() }
@@ -57,7 +57,7 @@ fn Table.of_grids(
   take ys: Axis,
   tiles: Tiles,
   take scales: List<Scale>,
-  edit budget: Budget,
+  edit budget: Budget<any Checkpoint>,
 ) -> Table {
   require scales.size <= most_scales
   claim if succeeds { result.has_no_pinwheel() }
@@ -74,7 +74,7 @@ fn Table.of_grids(
 // them in larger pieces. Every sweep ends with the whole room, which gains from it at once.
 //
 // It stops early once the room holds `enough` copies.
-pub fn Table.improve(edit self, enough: Int, edit budget: Budget) {
+internal fn Table.improve(edit self, enough: Int, edit budget: Budget<any Checkpoint>) {
   claim @has_axes_of(old self)
   claim budget.has_terms_of(old budget)
 
@@ -91,7 +91,7 @@ pub fn Table.improve(edit self, enough: Int, edit budget: Budget) {
 }
 
 // This is for a guillotine. Without pinwheels, each piece is settled in one sweep.
-pub fn Table.improve_by_splits(edit self, edit budget: Budget) {
+internal fn Table.improve_by_splits(edit self, edit budget: Budget<any Checkpoint>) {
   claim if (old self).has_no_pinwheel() { @has_no_pinwheel() }
   claim @has_axes_of(old self)
   claim budget.has_terms_of(old budget)
@@ -103,7 +103,7 @@ pub fn Table.improve_by_splits(edit self, edit budget: Budget) {
 }
 
 // Tries splits in each piece whose effort is above `settled`, and pinwheels too if it's in reach.
-fn Table.sweep(edit self, settled: i128, reach: i128, edit budget: Budget) {
+fn Table.sweep(edit self, settled: i128, reach: i128, edit budget: Budget<any Checkpoint>) {
   claim @has_axes_of(old self)
   claim budget.has_terms_of(old budget)
 
@@ -126,7 +126,7 @@ fn pinwheel_effort(i: Span, j: Span) -> i128 { i128(i * i) * j }
 
 // A split past the middle would only swap the two pieces of an earlier one. Many splits tie, and
 // taking the first would slice a plain grid into strips, so the one with the fewest blocks wins.
-fn Table.try_splits(edit self, i: Size, j: Size, edit budget: Budget) {
+fn Table.try_splits(edit self, i: Size, j: Size, edit budget: Budget<any Checkpoint>) {
   proved require @has_piece(i, j) and i > 0 and j > 0
   claim if succeeds { @is_up_to_date(i, j) }
   claim if (old self).has_no_pinwheel() { @has_no_pinwheel() }
@@ -226,7 +226,7 @@ data Edge { y: Size, count: Int }
 
 // A pinwheel's mirror image or half turn holds as many copies, so this only tries those that wind
 // one way, and whose hub is no nearer to the right side than to the left.
-fn Table.try_pinwheels(edit self, i: Size, j: Size, edit budget: Budget) {
+fn Table.try_pinwheels(edit self, i: Size, j: Size, edit budget: Budget<any Checkpoint>) {
   proved require @is_up_to_date(i, j)
   claim budget.credit() >= (old budget).credit()
   claim @has_axes_of(old self)
@@ -249,7 +249,7 @@ fn Table.try_pinwheels(edit self, i: Size, j: Size, edit budget: Budget) {
 }
 
 // Splits alone bring most pieces up to their bound, which then saves trying any pinwheel.
-fn Table.bound_of(self, i: Size, j: Size, edit budget: Budget) -> Int {
+fn Table.bound_of(self, i: Size, j: Size, edit budget: Budget<any Checkpoint>) -> Int {
   proved require @has_piece(i, j)
   claim budget.credit() >= (old budget).credit()
   claim budget.has_terms_of(old budget)
@@ -271,7 +271,7 @@ fn Table.better_pinwheel(
   left: Size,
   right: Size,
   edit tops: List<Edge>,  // Scratch space, which saves an allocation for each call.
-  edit budget: Budget,
+  edit budget: Budget<any Checkpoint>,
 ) -> Choice? {
   proved require @has_piece(i, j) and 0 < left < right < i
   claim budget.credit() >= (old budget).credit()

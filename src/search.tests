@@ -1,5 +1,6 @@
 import random
 import ./bound { scales_for }
+import ./budget { plain_budget }
 import ./tiles { Tile }
 
 // The bound leaves out the tile that's too wide, so it tries far more mixes than that tile
@@ -11,7 +12,7 @@ test "a piece's bound is charged for the mixes of the tile that fits" {
   }
 
   room = Rect { x: 0, y: 0, width: 10_000, height: 10_007 }
-  var budget = Budget(100_000_000)
+  var budget = plain_budget(100_000_000)
   table = Table(room, tiles, scales_for(tiles), :full, edit budget)
   before = budget.spent
   bound = table.bound_of(table.xs.positions.size - 1, table.ys.positions.size - 1, edit budget)
@@ -23,7 +24,7 @@ fn drawn_table(
   edit rng: random.Rng,
   least_side: Int,
   detail: Detail,
-  edit budget: Budget,
+  edit budget: Budget<any Checkpoint>,
 ) -> Table {
   (a, b) = (3 + rng.below(5), 8 + rng.below(6))
   tiles = Tiles {
@@ -44,7 +45,7 @@ fn Table.laid_out(self, i: Size, j: Size) -> Int {
 // The claims compare a plan with its parts' counts, and this compares those with what's laid out.
 // Pinwheels are only tried in some pieces, which leaves more for the later sweeps to gain.
 fn expect_no_copy_is_lost(seed: u64, detail: Detail) {
-  var rng = random.new(seed), budget = Budget(Int.max_value())
+  var rng = random.new(seed), budget = plain_budget(Int.max_value())
   var table = drawn_table(edit rng, 80, detail, edit budget)
   for _ in 0..4 {
     for i in 1..table.xs.positions.size {
@@ -93,7 +94,7 @@ fn Table.splits(self, i: Size, j: Size) -> List<(Int, Bool)> {
 // A cut past the middle isn't tried. It may just trim the piece down to a pinwheel, so matching it
 // can take the piece's own pinwheels, and positions that a rough axis lacks.
 test "no split beats the chosen one, even at the very middle" (seed: u64, detail: Detail) {
-  var rng = random.new(seed), budget = Budget(Int.max_value())
+  var rng = random.new(seed), budget = plain_budget(Int.max_value())
   var table = drawn_table(edit rng, 40, detail, edit budget)
   for i in 1..table.xs.positions.size {
     for j in 1..table.ys.positions.size {
@@ -110,13 +111,13 @@ test "no split beats the chosen one, even at the very middle" (seed: u64, detail
 }
 
 test "no sweep follows one that gives the room enough copies" (seed: u64, detail: Detail) {
-  var rng = random.new(seed), for_table = Budget(Int.max_value())
+  var rng = random.new(seed), for_table = plain_budget(Int.max_value())
   var table = drawn_table(edit rng, 80, detail, edit for_table)
-  var swept = copy table, one_sweep = Budget(Int.max_value())
+  var swept = copy table, one_sweep = plain_budget(Int.max_value())
   swept.sweep(0, 0, edit one_sweep)
   enough = swept.counts[swept.xs.positions.size - 1][swept.ys.positions.size - 1]
 
-  var budget = Budget(Int.max_value())
+  var budget = plain_budget(Int.max_value())
   table.improve(enough, edit budget)
   expect budget.spent == one_sweep.spent
 }
