@@ -1,6 +1,6 @@
 // A pattern is a list of plain grids, so it stays small however many copies it has.
 
-part proofs/centering, proofs/grids, proofs/pattern
+part pattern/centering, pattern/mirroring, proofs/grids, proofs/pattern
 
 import ./cuts { cuts_for }
 import ./division { Division, Group, can_be_parted, is_tile_in }
@@ -154,113 +154,6 @@ pub fn Pattern.cuts(self) -> List<Cut>? {
   cuts_for(@job, @copies())
 }
 
-// Mirrors the pattern inside the margins, which stay where they are.
-pub fn Pattern.mirrored(self, mirror: Mirror) -> Pattern {
-  claim result.is_image_of(self, mirror)
-  claim if @can_be_guillotined() { result.can_be_guillotined() }
-
-  image = Pattern { job: @job, blocks: @blocks.map(block => block.mirrored(@job, mirror)) }
-  proof blocks_are_reflected(self, image, mirror, @blocks.size)
-  proof blocks_are_reflected(image, self, mirror, @blocks.size)
-  proof images_can_be_guillotined(@job, mirror, @placements(), image.placements())
-  image
-}
-
-fn Block.mirrored(self, job: Job, mirror: Mirror) -> Block {
-  proved require @is_in(job, room_of(job))
-
-  (room, tile) = (room_of(job), tile_of(job, @is_turned))
-  to_right = room.x + room.width - (@x + @columns * tile.width)
-  below = room.y + room.height - (@y + @rows * tile.height)
-  match mirror {
-    :left_right => Block { ..self, x: room.x + to_right }
-    :top_bottom => Block { ..self, y: room.y + below }
-    :both => Block { ..self, x: room.x + to_right, y: room.y + below }
-  }
-}
-
-// Moves the copies as a whole, as near to the middle of the sheet as the margins allow.
-pub fn Pattern.centered(self) -> Pattern {
-  claim result.job == @job and result.size() == @size()
-  claim are_moved_together(@placements(), result.placements())
-  claim @job.centers(result.placements())
-  claim if @job.centers(@placements()) { result == self }
-  claim result.can_be_guillotined() == @can_be_guillotined()
-
-  outline = @outline() else return self
-  (sheet, margins) = (@job.sheet, @job.margins)
-  across = shift_to_middle(outline.left, sheet.width - outline.right, margins.left, margins.right)
-  down = shift_to_middle(outline.top, sheet.height - outline.bottom, margins.top, margins.bottom)
-  @moved(across, down)
-}
-
-data Outline { left: Length, right: Length, top: Length, bottom: Length }
-
-// The smallest rectangle around all of the copies, or none if there aren't any.
-fn Pattern.outline(self) -> Outline? {
-  claim (result is none) == @blocks.is_empty()
-  claim if result is some(outline) { outline.is_around(@placements()) }
-  claim if result is some(outline) { outline.is_around_blocks(@job, @blocks) }
-
-  var outline = (try @blocks.first()).outline(@job)
-  for block in @blocks {
-    other = block.outline(@job)
-    outline = Outline {
-      left: min(outline.left, other.left),
-      right: max(outline.right, other.right),
-      top: min(outline.top, other.top),
-      bottom: max(outline.bottom, other.bottom),
-    }
-  }
-
-  proof outline_is_around_copies(self, outline)
-  outline
-}
-
-fn Block.outline(self, job: Job) -> Outline {
-  proved require @is_in(job, room_of(job)), @columns > 0, @rows > 0
-
-  last = @copy_at(job, @columns - 1, @rows - 1)
-  Outline { left: @x, right: last.x + last.width, top: @y, bottom: last.y + last.height }
-}
-
-// How far to move something that has these spaces before and after it, to even them out without
-// entering a margin. An odd unit goes after it.
-fn shift_to_middle(
-  before: Length,
-  after: Length,
-  margin_before: Length,
-  margin_after: Length,
-) -> Int {
-  proved require margin_before <= before, margin_after <= after
-  claim result == 0 or evens_out(before, after, result)
-
-  space = before + after
-  (space / 2).clamp(margin_before, space - margin_after) - before
-}
-
-fn Pattern.moved(self, across: Int, down: Int) -> Pattern {
-  proved require every block in @blocks { block.can_move(@job, across, down) }
-  claim result.job == @job and result.size() == @size()
-  claim are_moved_by(@placements(), result.placements(), across, down)
-  claim if across == 0 and down == 0 { result == self }
-  claim result.can_be_guillotined() == @can_be_guillotined()
-
-  moved = Pattern { job: @job, blocks: @blocks.map(block => block.moved(across, down)) }
-  proof blocks_are_moved(@job, @blocks, moved.blocks, across, down)
-
-  // A locked group stays locked when it's moved, and when it's moved back.
-  proof moving_keeps_locks(@placements(), moved.placements(), across, down, @job.gaps)
-  proof moving_keeps_locks(moved.placements(), @placements(), -across, -down, @job.gaps)
-  moved
-}
-
-fn Block.moved(self, across: Int, down: Int) -> Block {
-  proved require 0 <= @x + across <= max_length, 0 <= @y + down <= max_length
-
-  Block { ..self, x: @x + across, y: @y + down }
-}
-
 // The rest of this file is for the claims.
 
 // What count returns.
@@ -322,11 +215,6 @@ pub proof fn blocks_keep_the_rules(pattern: Pattern) {
   first_blocks_keep_the_rules(pattern, pattern.blocks.size)
 }
 
-// "Centering" in NOTES.md.
-pub proof fn centering_again_changes_nothing(pattern: Pattern) {
-  claim pattern.centered().centered() == pattern.centered()
-}
-
 // If a plain grid would hold as many copies then this is one, and it's upright if that would do.
 pub spec fn Pattern.yields_to_grids(self) -> Bool {
   (width, height) = (@job.item.width, @job.item.height)
@@ -339,18 +227,6 @@ pub spec fn Pattern.yields_to_grids(self) -> Bool {
   }
 }
 
-// "Valid copies" in NOTES.md: this has the reflection of each of the original's copies, and no more
-// copies than those.
-pub spec fn Pattern.is_image_of(self, original: Pattern, mirror: Mirror) -> Bool {
-  @job == original.job
-    and @size() == original.size()
-    and are_reflected(@job, mirror, original.placements(), @placements())
-}
-
-spec fn are_reflected(job: Job, mirror: Mirror, copies: [Placement], images: [Placement]) -> Bool {
-  every one in copies { images.any(image => job.reflects(mirror, one, image)) }
-}
-
 // Where the block's tiles end, which is one gap past its last copy.
 spec fn Block.right(self, job: Job) -> Int { @x + @columns * tile_of(job, @is_turned).width }
 spec fn Block.bottom(self, job: Job) -> Int { @y + @rows * tile_of(job, @is_turned).height }
@@ -361,14 +237,6 @@ spec fn Block.is_in(self, job: Job, region: Rect) -> Bool {
     and @right(job) <= region.x + region.width
     and region.y <= @y
     and @bottom(job) <= region.y + region.height
-}
-
-spec fn Block.can_move(self, job: Job, across: Int, down: Int) -> Bool {
-  room = room_of(job)
-  room.x <= @x + across
-    and @right(job) + across <= room.x + room.width
-    and room.y <= @y + down
-    and @bottom(job) + down <= room.y + room.height
 }
 
 spec fn Block.is_outside(self, job: Job, region: Rect) -> Bool {

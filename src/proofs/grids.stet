@@ -1,4 +1,4 @@
-// Why grids that lanes can part can be guillotined, and so can their mirror images.
+// Why grids that lanes can part can be guillotined.
 
 part of pattern
 
@@ -97,50 +97,5 @@ proof fn grids_can_be_guillotined(pattern: Pattern, division: Division) {
     if regions.first_where(region => group.is_in(region)) is some(region) {
       grid_is_not_locked(job, grid_in(job, region), group.copies)
     }
-  }
-}
-
-// Where a lane lies in a mirror image.
-spec fn mirrored_lane(job: Job, mirror: Mirror, lane: Lane) -> Lane {
-  (sheet, margins) = (job.sheet, job.margins)
-  end = lane.position + least_width(lane.direction, job.gaps)
-  if lane.direction == :vertical and mirror != :top_bottom {
-    Lane { ..lane, position: margins.left + sheet.width - margins.right - end }
-  } else if lane.direction == :horizontal and mirror != :left_right {
-    Lane { ..lane, position: margins.top + sheet.height - margins.bottom - end }
-  } else {
-    lane
-  }
-}
-
-proof fn reflection_is_locked(job: Job, mirror: Mirror, group: [Placement], images: [Placement]) {
-  require are_locked(group, job.gaps)
-  require are_reflected(job, mirror, group, images), are_reflected(job, mirror, images, group)
-  claim are_locked(images, job.gaps)
-
-  prove every lane: Lane { not lane.divides(images, job.gaps) } by {
-    prove not mirrored_lane(job, mirror, lane).divides(group, job.gaps)
-  }
-}
-
-proof fn images_can_be_guillotined(
-  job: Job,
-  mirror: Mirror,
-  copies: [Placement],
-  images: [Placement],
-) {
-  require are_reflected(job, mirror, images, copies)
-  claim if can_be_guillotined(copies, job.gaps) { can_be_guillotined(images, job.gaps) }
-
-  prove every group: Arrangement {
-    if are_among(group.copies, images) and are_locked(group.copies, job.gaps) {
-      not can_be_guillotined(copies, job.gaps)
-    }
-  } by {
-    spec originals = Arrangement {
-      copies: copies.filter(one => group.copies.any(image => job.reflects(mirror, image, one))),
-    }
-
-    reflection_is_locked(job, mirror, group.copies, originals.copies)
   }
 }

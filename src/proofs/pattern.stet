@@ -1,4 +1,4 @@
-// Why the copies in a pattern's blocks keep the rules, and why mirroring the blocks reflects them.
+// Why the copies in a pattern's blocks keep the rules.
 
 part of pattern
 
@@ -65,60 +65,20 @@ proof fn first_blocks_keep_the_rules(pattern: Pattern, count: Int) {
   }
 }
 
-// A mirrored block has the same rows and columns, though they may be in the opposite order.
-proof fn row_is_reflected(job: Job, block: Block, mirror: Mirror, row: Int, columns: Int) {
-  require block.is_in(job, room_of(job)), 0 <= row < block.rows, 0 <= columns <= block.columns
-
-  spec image = block.mirrored(job, mirror)
-  claim are_reflected(
-    job,
-    mirror,
-    block.start_of_row(job, row, columns),
-    image.first_rows(job, image.rows),
-  )
-
-  if columns > 0 {
-    row_is_reflected(job, block, mirror, row, columns - 1)
-    image_column = if mirror == :top_bottom { columns - 1 } else { block.columns - columns }
-    image_row = if mirror == :left_right { row } else { block.rows - 1 - row }
-    rows_have_copy(job, image, image_column, image_row, image.rows)
-  }
-}
-
-proof fn rows_are_reflected(job: Job, block: Block, mirror: Mirror, rows: Int) {
-  require block.is_in(job, room_of(job)), 0 <= rows <= block.rows
-
-  spec image = block.mirrored(job, mirror)
-  claim are_reflected(job, mirror, block.first_rows(job, rows), image.first_rows(job, image.rows))
-
-  if rows > 0 {
-    rows_are_reflected(job, block, mirror, rows - 1)
-    row_is_reflected(job, block, mirror, rows - 1, block.columns)
-  }
-}
-
-proof fn blocks_are_reflected(pattern: Pattern, image: Pattern, mirror: Mirror, count: Int) {
-  spec job = pattern.job
-
-  require 0 <= count <= pattern.blocks.size, image.blocks.size == pattern.blocks.size
-  require every at, block in pattern.blocks { image.blocks[at] == block.mirrored(job, mirror) }
-
-  claim are_reflected(
-    job,
-    mirror,
-    placements_in(job, pattern.blocks[..count]),
-    placements_in(job, image.blocks[..count]),
-  )
-
-  if count > 0 {
-    blocks_are_reflected(pattern, image, mirror, count - 1)
-    rows_are_reflected(job, pattern.blocks[count - 1], mirror, pattern.blocks[count - 1].rows)
-  }
-}
-
 proof fn rows_have_copy(job: Job, block: Block, column: Int, row: Int, rows: Int) {
   require 0 <= column < block.columns, 0 <= row < rows <= block.rows
   claim block.first_rows(job, rows).has(block.copy_at(job, column, row))
 
   if row < rows - 1 { rows_have_copy(job, block, column, row, rows - 1) }
+}
+
+proof fn blocks_have_copy(job: Job, blocks: [Block], at: Int, column: Int, row: Int) {
+  require 0 <= at < blocks.size, 0 <= column < blocks[at].columns, 0 <= row < blocks[at].rows
+  claim placements_in(job, blocks).has(blocks[at].copy_at(job, column, row))
+
+  if at < blocks.size - 1 {
+    blocks_have_copy(job, blocks[..blocks.size - 1], at, column, row)
+  } else {
+    rows_have_copy(job, blocks[at], column, row, blocks[at].rows)
+  }
 }
