@@ -1,8 +1,8 @@
-// The positions along one side of the room that are worth cutting at.
+// The positions along one side of the room that are worth splitting at.
 //
 // Any pattern can be pushed toward a corner until every edge lies at a sum of the tiles' sides.
-// Fewer positions than that are needed: a cut loses nothing by moving on to the last such sum that
-// still leaves the same sum on its other side. Scheithauer and Terno call these raster points.
+// Fewer positions than that are needed: a split loses nothing by moving on to the last such sum
+// that still leaves the same sum on its other side. Scheithauer and Terno call these raster points.
 
 import ./budget { Budget, Checkpoint }
 import ./job { max_length }
@@ -16,7 +16,7 @@ pub type Detail = rough | full
 pub type Axis {
   pub readonly positions: List<Span>,
 
-  // rests[whole][cut] is the index of the longest piece that fits between those two positions.
+  // rests[whole][split] is the index of the longest piece that fits between those two positions.
   pub readonly rests: List<List<u32>>,
 }
   claim rise_from_zero(@positions) and @rests.size == @positions.size <= 2 * max_length + 1
@@ -163,10 +163,10 @@ spec fn never_fall_from_zero(positions: [Span]) -> Bool {
   }
 }
 
-// There's a rest for each cut up to the whole, and the two pieces fit in it together.
+// There's a rest for each split up to the whole, and the two pieces fit in it together.
 pub spec fn are_rests(positions: [Span], whole: Int, rests: [u32]) -> Bool {
-  0 <= whole < positions.size and rests.size == whole + 1 and every cut, rest in rests {
-    rest <= whole and positions[cut] + positions[rest] <= positions[whole]
+  0 <= whole < positions.size and rests.size == whole + 1 and every split, rest in rests {
+    rest <= whole and positions[split] + positions[rest] <= positions[whole]
   }
 }
 

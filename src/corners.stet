@@ -68,9 +68,9 @@ fn Floor.best_corners(self) -> Corners {
     }
   }
 
-  left = Leftovers {
-    tall_columns: leftovers(@room.width, @wide.width, @tall.width),
-    wide_rows: leftovers(@room.height, @tall.height, @wide.height),
+  leftovers = Leftovers {
+    tall_columns: leftovers_along(@room.width, @wide.width, @tall.width),
+    wide_rows: leftovers_along(@room.height, @tall.height, @wide.height),
   }
 
   var best = Corners {}, most: i128 = 0
@@ -86,7 +86,7 @@ fn Floor.best_corners(self) -> Corners {
         }
       }
 
-      corners = @best_with(left, Pair { upper, lower })
+      corners = @best_with(leftovers, Pair { upper, lower })
       if corners.count() > most { (best, most) = (corners, corners.count()) }
     }
   }
@@ -94,15 +94,15 @@ fn Floor.best_corners(self) -> Corners {
   best
 }
 
-fn leftovers(side: Span, long: Pitch, short: Pitch) -> List<Span> {
+fn leftovers_along(side: Span, long: Pitch, short: Pitch) -> List<Span> {
   claim are_leftovers(result, side, long, short)
 
   List.filled_by(side / long + 1, count => (side - count * long) / short)
 }
 
 // This is inline because a long roll calls it millions of times, with just four patterns to try.
-inline fn Floor.best_with(self, left: Leftovers, wide_columns: Pair) -> Corners {
-  proved require @has_leftovers(left)
+inline fn Floor.best_with(self, leftovers: Leftovers, wide_columns: Pair) -> Corners {
+  proved require @has_leftovers(leftovers)
   proved require wide_columns.fits(@wide.width, @room.width)
   claim @holds(result)
   claim every other: Corners {
@@ -110,10 +110,10 @@ inline fn Floor.best_with(self, left: Leftovers, wide_columns: Pair) -> Corners 
   }
 
   var best = Corners {}, most: i128 = 0
-  for upper in 0..left.wide_rows.size {
+  for upper in 0..leftovers.wide_rows.size {
     invariant most == best.count()
 
-    for lower in 0..left.wide_rows.size {
+    for lower in 0..leftovers.wide_rows.size {
       invariant every other: Corners {
         if @holds(other)
             and other.wide_columns == wide_columns
@@ -122,7 +122,7 @@ inline fn Floor.best_with(self, left: Leftovers, wide_columns: Pair) -> Corners 
         }
       }
 
-      corners = @thickest(left, wide_columns, Pair { upper, lower })
+      corners = @thickest(leftovers, wide_columns, Pair { upper, lower })
       if corners.count() > most { (best, most) = (corners, corners.count()) }
     }
   }
@@ -132,8 +132,13 @@ inline fn Floor.best_with(self, left: Leftovers, wide_columns: Pair) -> Corners 
 
 // Each grid grows until it meets its neighbor, or the opposite grid if the two reach past each
 // other.
-inline fn Floor.thickest(self, left: Leftovers, wide_columns: Pair, tall_rows: Pair) -> Corners {
-  proved require @has_leftovers(left)
+inline fn Floor.thickest(
+  self,
+  leftovers: Leftovers,
+  wide_columns: Pair,
+  tall_rows: Pair,
+) -> Corners {
+  proved require @has_leftovers(leftovers)
   proved require wide_columns.fits(@wide.width, @room.width)
   proved require tall_rows.fits(@tall.height, @room.height)
   claim @holds(result)
@@ -143,7 +148,7 @@ inline fn Floor.thickest(self, left: Leftovers, wide_columns: Pair, tall_rows: P
     }
   }
 
-  (columns, rows) = (left.tall_columns, left.wide_rows)
+  (columns, rows) = (leftovers.tall_columns, leftovers.wide_rows)
   across = Pair { upper: columns[wide_columns.upper], lower: columns[wide_columns.lower] }
   down = Pair { upper: rows[tall_rows.lower], lower: rows[tall_rows.upper] }
   wide_ones_meet = wide_columns.total() >= columns.size
@@ -154,7 +159,7 @@ inline fn Floor.thickest(self, left: Leftovers, wide_columns: Pair, tall_rows: P
         and other.tall_columns.fits_lines(across, columns[0], tall_ones_meet)
     }
   } by {
-    grids_fit_leftovers(self, left, other)
+    grids_fit_leftovers(self, leftovers, other)
   }
 
   Corners {

@@ -1,5 +1,5 @@
-// Cuts the room into regions, each of which will hold a plain grid. The regions are proved never to
-// overlap, whichever cuts are made, so a search only has to show that each cut fits its region.
+// Divides the room into regions, each of which will hold a plain grid. The regions are proved never
+// to overlap, so a search only has to show that each partition fits its region.
 
 part proofs/division
 
@@ -7,8 +7,9 @@ import ./guillotine { Lane, are_locked }
 import ./job { Gaps, Placement }
 import ./tiles { Rect, Span, total_area }
 
-// Each distance is from the top left corner of the region that's cut.
-pub type Cut = vertical(Span) | horizontal(Span) | pinwheel(Hub)
+// A way to divide one region: by a straight split, or by a pinwheel. Each distance is from the
+// region's top left corner.
+pub type Partition = vertical(Span) | horizontal(Span) | pinwheel(Hub)
 
 // The middle piece of a pinwheel. Each of its edges runs on to one side of the region.
 //
@@ -20,7 +21,7 @@ pub type Cut = vertical(Span) | horizontal(Span) | pinwheel(Hub)
 //          +----+----------+
 pub data Hub { left: Span, right: Span, top: Span, bottom: Span }
 
-pub fn Cut.fits(self, width: Int, height: Int) -> Bool {
+pub fn Partition.fits(self, width: Int, height: Int) -> Bool {
   match self {
     :vertical(x) => x <= width
     :horizontal(y) => y <= height
@@ -28,8 +29,8 @@ pub fn Cut.fits(self, width: Int, height: Int) -> Bool {
   }
 }
 
-// Whether the cut fits, and each of its pieces is smaller than the whole.
-pub spec fn Cut.shrinks(self, width: Int, height: Int) -> Bool {
+// Whether the partition fits, and each of its pieces is smaller than the whole.
+pub spec fn Partition.shrinks(self, width: Int, height: Int) -> Bool {
   match self {
     :vertical(x) => 0 < x < width and height > 0
     :horizontal(y) => 0 < y < height and width > 0
@@ -48,7 +49,7 @@ pub fn Division.new(room: Rect) -> Division {
   Division { room, regions: [room] }
 }
 
-// For regions that weren't made by cuts. The caller has to show that they fit together.
+// For regions that weren't made by partitions. The caller has to show that they fit together.
 pub fn Division.of(room: Rect, take regions: List<Rect>) -> Division {
   proved require room.is_divided_into(regions) and total_area(regions) <= room.area()
   claim result.room == room and result.regions == old regions
@@ -68,27 +69,27 @@ pub fn Division.trim(edit self, at: Size, width: Span, height: Span) {
 }
 
 // Replaces a region with its first piece, and adds the other pieces at the end of the list.
-pub fn Division.cut(edit self, at: Size, cut: Cut) {
-  require at < @regions.size and cut.fits(@regions[at].width, @regions[at].height)
+pub fn Division.partition(edit self, at: Size, partition: Partition) {
+  require at < @regions.size and partition.fits(@regions[at].width, @regions[at].height)
 
-  spec pieces_made = pieces_of(old @regions[at], cut)
+  spec pieces_made = pieces_of(old @regions[at], partition)
   claim @room == old @room
   claim @regions == (old @regions).with_item_at(at, pieces_made[0]) + pieces_made[1..]
-  claim if can_be_parted(old @regions) and cut is not :pinwheel(_) { can_be_parted(@regions) }
+  claim if can_be_parted(old @regions) and partition is not :pinwheel(_) { can_be_parted(@regions) }
 
-  proof splitting_keeps_parted(@room, @regions, at, cut)
-  pieces = pieces_of(@regions[at], cut)
+  proof splitting_keeps_parted(@room, @regions, at, partition)
+  pieces = pieces_of(@regions[at], partition)
   @regions[at] = pieces[0]
   @regions.extend(pieces[1..])
 }
 
-fn pieces_of(whole: Rect, cut: Cut) -> List<Rect> {
-  require cut.fits(whole.width, whole.height)
+fn pieces_of(whole: Rect, partition: Partition) -> List<Rect> {
+  require partition.fits(whole.width, whole.height)
   claim result.size >= 2 and whole.is_divided_into(result)
   claim total_area(result) == whole.area()
 
   (width, height) = (whole.width, whole.height)
-  match cut {
+  match partition {
     :vertical(x) => [piece(whole, 0, x, 0, height), piece(whole, x, width, 0, height)]
     :horizontal(y) => [piece(whole, 0, width, 0, y), piece(whole, 0, width, y, height)]
     :pinwheel(hub) => [
@@ -134,30 +135,36 @@ pub spec fn is_tile_in(region: Rect, one: Placement, gaps: Gaps) -> Bool {
 }
 
 // No more passes than this are needed to finish these regions, if each pass either finishes one or
-// cuts it into smaller ones.
+// partitions it into smaller ones.
 pub spec fn passes_left(regions: [Rect]) -> Int {
   claim result >= 0
 
   regions.sum(region => max(3 * region.area() - 2, 1))
 }
 
-proof fn pieces_take_fewer_passes(whole: Rect, cut: Cut) {
-  require cut.shrinks(whole.width, whole.height)
-  claim passes_left(pieces_of(whole, cut)) < passes_left([whole])
+proof fn pieces_take_fewer_passes(whole: Rect, partition: Partition) {
+  require partition.shrinks(whole.width, whole.height)
+  claim passes_left(pieces_of(whole, partition)) < passes_left([whole])
 }
 
-// This is about trimming a region to the given size, and then cutting it.
-pub proof fn cutting_takes_a_pass(regions: [Rect], at: Int, width: Span, height: Span, cut: Cut) {
+// This is about trimming a region to the given size, and then partitioning it.
+pub proof fn partitioning_takes_a_pass(
+  regions: [Rect],
+  at: Int,
+  width: Span,
+  height: Span,
+  partition: Partition,
+) {
   require 0 <= at < regions.size, width <= regions[at].width, height <= regions[at].height
-  require cut.shrinks(width, height)
+  require partition.shrinks(width, height)
 
   spec whole = Rect { ..regions[at], width, height }
-  spec pieces = pieces_of(whole, cut)
+  spec pieces = pieces_of(whole, partition)
   spec after = regions.with_item_at(at, pieces[0]) + pieces[1..]
   claim passes_left(after[at..]) < passes_left(regions[at..])
 
   later = regions[at + 1..]
-  pieces_take_fewer_passes(whole, cut)
+  pieces_take_fewer_passes(whole, partition)
   prove regions[at..] == [regions[at]] + later
   prove after[at..] == [pieces[0]] + later + pieces[1..]
   prove passes_left(after[at..]) == passes_left(later) + passes_left(pieces)

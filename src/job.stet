@@ -147,8 +147,9 @@ pub spec fn CornerPattern.count(self) -> Int {
   @top_left.count() + @top_right.count() + @bottom_right.count() + @bottom_left.count()
 }
 
-// The rectangle around a grid's copies, when it's pushed into one of the corners.
-pub spec fn outline(
+// The space that a whole grid takes up in one of the corners. It's given as if it were one large
+// copy, so that the rules for copies can be applied to it.
+pub spec fn footprint(
   job: Job,
   grid: Grid,
   is_turned: Bool,
@@ -168,17 +169,17 @@ pub spec fn outline(
 pub spec fn has_room_for(job: Job, pattern: CornerPattern) -> Bool {
   is_turned = pattern.is_top_left_turned
   grids = [pattern.top_left, pattern.top_right, pattern.bottom_right, pattern.bottom_left]
-  outlines = [
-    outline(job, grids[0], is_turned, false, false),
-    outline(job, grids[1], not is_turned, true, false),
-    outline(job, grids[2], is_turned, true, true),
-    outline(job, grids[3], not is_turned, false, true),
+  footprints = [
+    footprint(job, grids[0], is_turned, false, false),
+    footprint(job, grids[1], not is_turned, true, false),
+    footprint(job, grids[2], is_turned, true, true),
+    footprint(job, grids[3], not is_turned, false, true),
   ]
 
   every i in 0..4 {
     if grids[i].count() > 0 {
-      job.is_inside_margins(outlines[i]) and every j in 0..i {
-        if grids[j].count() > 0 { job.gaps.separate(outlines[i], outlines[j]) }
+      job.is_inside_margins(footprints[i]) and every j in 0..i {
+        if grids[j].count() > 0 { job.gaps.separate(footprints[i], footprints[j]) }
       }
     }
   }

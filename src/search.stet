@@ -1,4 +1,4 @@
-// Finds the best way to cut each size of piece, from the smallest up to the whole room.
+// Finds the best way to fill each size of piece, from the smallest up to the whole room.
 //
 // The table always describes a pattern, so the search can stop wherever its budget runs out.
 
@@ -7,7 +7,9 @@ part proofs/search
 import ./axis { Axis, Detail }
 import ./bound { Scale, most_scales, passes_per_scale, upper_bound }
 import ./budget { Budget, Checkpoint }
-import ./division { Cut, Division, Hub, can_be_parted, cutting_takes_a_pass, passes_left }
+import ./division {
+  Division, Hub, Partition, can_be_parted, partitioning_takes_a_pass, passes_left,
+}
 import ./tiles { Rect, Span, Tiles }
 
 const bytes_per_piece = 64
@@ -16,7 +18,7 @@ const bytes_per_piece = 64
 const first_reach = 4096
 const reach_growth = 4
 
-// How a piece is filled. Each cut is an index into xs or ys, so its parts are quick to look up.
+// How a piece is filled. Its numbers are indexes into xs or ys, so its parts are quick to look up.
 type Plan = grid | vertical(Size) | horizontal(Size) | pinwheel(HubIndexes)
 
 data HubIndexes { left: Size, right: Size, top: Size, bottom: Size }
@@ -336,16 +338,16 @@ fn Table.better_pinwheel(
 }
 
 // A piece's plan in lengths, or none for a plain grid.
-fn Table.cut_of(self, i: Size, j: Size) -> Cut? {
+fn Table.partition_of(self, i: Size, j: Size) -> Partition? {
   proved require @has_piece(i, j)
-  claim if result is some(cut) { cut.shrinks(@xs.positions[i], @ys.positions[j]) }
+  claim if result is some(partition) { partition.shrinks(@xs.positions[i], @ys.positions[j]) }
 
   (xs, ys) = (@xs.positions, @ys.positions)
   match @plans[i][j] {
     :grid => none
-    :vertical(x) => Cut.vertical(xs[x])
-    :horizontal(y) => Cut.horizontal(ys[y])
-    :pinwheel(at) => Cut.pinwheel(Hub {
+    :vertical(x) => Partition.vertical(xs[x])
+    :horizontal(y) => Partition.horizontal(ys[y])
+    :pinwheel(at) => Partition.pinwheel(Hub {
       left: xs[at.left],
       right: xs[at.right],
       top: ys[at.top],
@@ -354,7 +356,7 @@ fn Table.cut_of(self, i: Size, j: Size) -> Cut? {
   }
 }
 
-// Cuts the room as the table says, until only plain grids are left.
+// Divides the room as the table says, until only plain grids are left.
 pub fn Table.divide(self, room: Rect) -> Division {
   claim result.room == room
   claim if @has_no_pinwheel() { can_be_parted(result.regions) }
@@ -366,12 +368,18 @@ pub fn Table.divide(self, room: Rect) -> Division {
 
     region = division.regions[at]
     (i, j) = (@xs.index_within(region.width), @ys.index_within(region.height))
-    if @cut_of(i, j) is some(cut) {
-      proof cutting_takes_a_pass(division.regions, at, @xs.positions[i], @ys.positions[j], cut)
+    if @partition_of(i, j) is some(partition) {
+      proof partitioning_takes_a_pass(
+        division.regions,
+        at,
+        @xs.positions[i],
+        @ys.positions[j],
+        partition,
+      )
 
       // Without its slack, the region splits into the very pieces that the search counted.
       division.trim(at, @xs.positions[i], @ys.positions[j])
-      division.cut(at, cut)
+      division.partition(at, partition)
     } else {
       at += 1
     }

@@ -75,7 +75,7 @@ test "a piece keeps a pinwheel whose parts have gained" {
   expect_no_copy_is_lost(17038208516919104619, :full)
 }
 
-// Each split of a piece, as the copies in it and whether its cut is past the middle.
+// Each split of a piece, as the copies in it and whether it's past the middle.
 fn Table.splits(self, i: Size, j: Size) -> List<(Int, Bool)> {
   var splits = List<(Int, Bool)>()
   for x in 1..i {
@@ -91,8 +91,8 @@ fn Table.splits(self, i: Size, j: Size) -> List<(Int, Bool)> {
   splits
 }
 
-// A cut past the middle isn't tried. It may just trim the piece down to a pinwheel, so matching it
-// can take the piece's own pinwheels, and positions that a rough axis lacks.
+// A split past the middle isn't tried. It may just trim the piece down to a pinwheel, so matching
+// it can take the piece's own pinwheels, and positions that a rough axis lacks.
 test "no split beats the chosen one, even at the very middle" (seed: u64, detail: Detail) {
   var rng = random.new(seed), budget = plain_budget(Int.max_value())
   var table = drawn_table(edit rng, 40, detail, edit budget)

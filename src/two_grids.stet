@@ -24,14 +24,14 @@ pub fn two_grids(job: Job) -> Division {
     x = columns.firsts * first.width
     prove first.grid_count(x, room.height) + second.grid_count(room.width - x, room.height)
       >= columns.worth
-    division.cut(0, :vertical(x))
+    division.partition(0, :vertical(x))
     prove division.regions[0].width == x and division.regions[0].height == room.height
     prove division.regions[1].width == room.width - x and division.regions[1].height == room.height
   } else {
     y = rows.firsts * first.height
     prove first.grid_count(room.width, y) + second.grid_count(room.width, room.height - y)
       >= rows.worth
-    division.cut(0, :horizontal(y))
+    division.partition(0, :horizontal(y))
     prove division.regions[0].height == y and division.regions[0].width == room.width
     prove division.regions[1].height == room.height - y and division.regions[1].width == room.width
   }

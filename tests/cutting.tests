@@ -3,7 +3,7 @@
 import sheetfit { Answer, Cutting, Gaps, Job, Margins, default_budget, fit }
 import ./helpers { bare, best_grid, expect_valid, mixed_job, small_job }
 import ./knife { expect_cuts_free_the_copies, stages_of }
-import ./model { best_by_cuts, best_by_strips }
+import ./model { best_by_partitions, best_by_strips }
 
 const labels = Job { ..bare(210, 297, 44, 27), margins: Margins.all(5), gaps: Gaps.both(2) }
 
@@ -88,7 +88,7 @@ test "a guillotine gets as many copies as trying every split does, in two stages
 ) {
   job = Job { ..each(small_job(seed), mixed_job(seed)), cutting: :guillotine }
   answer = fit(job)
-  expect answer.pattern.count() == best_by_cuts(job) and not answer.ran_out
+  expect answer.pattern.count() == best_by_partitions(job) and not answer.ran_out
   expect (stages_to_cut(answer) > 2) == (answer.pattern.count() > best_by_strips(job))
 }
 

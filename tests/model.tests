@@ -1,10 +1,10 @@
-// Slow searches that try every cut of some kind. They share no code with the package.
+// Slow searches that try every pattern of some kind. They share no code with the package.
 
 import sheetfit { Job, Margins, Placement }
 import ./helpers { are_apart, best_grid }
 
 // The most copies in two plain grids, side by side or one below the other. Each grid is kept to its
-// side of the cut by a wider margin.
+// side of the split by a wider margin.
 pub fn best_by_one_split(job: Job) -> Int {
   (sheet, margins, gaps) = (job.sheet, job.margins, job.gaps)
   var most = best_grid(job)
@@ -29,12 +29,16 @@ pub fn best_by_bundles(job: Job) -> Int {
   (sheet, margins, gaps) = (job.sheet, job.margins, job.gaps)
   (across, down) = (sheet.width + gaps.horizontal, sheet.height + gaps.vertical)
   var most = 0
-  for (x1, x2) in cut_pairs(
+  for (x1, x2) in position_pairs(
     margins.left,
     across - margins.right,
     job.item.width + gaps.horizontal,
   ) {
-    for (y1, y2) in cut_pairs(margins.top, down - margins.bottom, job.item.width + gaps.vertical) {
+    for (y1, y2) in position_pairs(
+      margins.top,
+      down - margins.bottom,
+      job.item.width + gaps.vertical,
+    ) {
       pieces = [
         Margins { ..margins, right: across - x1, bottom: down - y2 },
         Margins { ..margins, left: x1, bottom: down - y1 },
@@ -49,12 +53,14 @@ pub fn best_by_bundles(job: Job) -> Int {
   most
 }
 
-// Each two cuts, in order, that are a whole number of lengths from the start or from the end.
-fn cut_pairs(start: Int, end: Int, length: Int) -> List<(Int, Int)> {
-  var cuts = List<Int>()
-  for run in 0..=end - start by length { cuts.extend([start + run, end - run]) }
+// Each two positions, in order, that are a whole number of lengths from the start or from the end.
+fn position_pairs(start: Int, end: Int, length: Int) -> List<(Int, Int)> {
+  var positions = List<Int>()
+  for run in 0..=end - start by length { positions.extend([start + run, end - run]) }
 
-  cuts.flat_map(first => cuts.filter(second => first <= second).map(second => (first, second)))
+  positions.flat_map(
+    first => positions.filter(second => first <= second).map(second => (first, second))
+  )
 }
 
 // A grid's copies, and the rectangle around them.
@@ -135,7 +141,7 @@ fn best_line(length: Int, gap: Int, parts: [(Int, Int)]) -> Int {
 }
 
 // The most copies that straight splits can give, with pinwheels too if the job is free.
-pub fn best_by_cuts(job: Job) -> Int {
+pub fn best_by_partitions(job: Job) -> Int {
   // Each piece includes a gap at its right and at its bottom.
   (across, down) = (job.gaps.horizontal, job.gaps.vertical)
   width = job.sheet.width - job.margins.left - job.margins.right + across

@@ -1,14 +1,14 @@
 import random
 import sheetfit { Gaps, Job, Margins, default_budget, fit }
 import ./helpers { bare, best_grid, expect_valid, small_job }
-import ./model { best_by_cuts }
+import ./model { best_by_partitions }
 
 // The second leaves out the corner patterns, which could make up for what the search missed.
 const ample_budgets = [default_budget, default_budget - 1]
 
-test "the search finds as many copies as trying every cut does" (seed: u64) {
+test "the search finds as many copies as trying every partition does" (seed: u64) {
   job = small_job(seed)
-  most = best_by_cuts(job)
+  most = best_by_partitions(job)
   for budget in ample_budgets {
     answer = fit(job, budget)
     expect not answer.ran_out and answer.pattern.count() == most

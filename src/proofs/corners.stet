@@ -29,21 +29,21 @@ spec fn are_leftovers(counts: [Span], side: Span, long: Pitch, short: Pitch) -> 
     and every longs, shorts in counts { shorts == (side - longs * long) / short }
 }
 
-spec fn Floor.has_leftovers(self, left: Leftovers) -> Bool {
-  are_leftovers(left.tall_columns, @room.width, @wide.width, @tall.width)
-    and are_leftovers(left.wide_rows, @room.height, @tall.height, @wide.height)
+spec fn Floor.has_leftovers(self, leftovers: Leftovers) -> Bool {
+  are_leftovers(leftovers.tall_columns, @room.width, @wide.width, @tall.width)
+    and are_leftovers(leftovers.wide_rows, @room.height, @tall.height, @wide.height)
 }
 
 // What holds says, in terms of the leftovers.
-proof fn grids_fit_leftovers(floor: Floor, left: Leftovers, corners: Corners) {
-  spec columns = left.tall_columns
-  spec rows = left.wide_rows
+proof fn grids_fit_leftovers(floor: Floor, leftovers: Leftovers, corners: Corners) {
+  spec columns = leftovers.tall_columns
+  spec rows = leftovers.wide_rows
   spec wide_columns = corners.wide_columns
   spec wide_rows = corners.wide_rows
   spec tall_columns = corners.tall_columns
   spec tall_rows = corners.tall_rows
 
-  require floor.has_leftovers(left)
+  require floor.has_leftovers(leftovers)
 
   claim if floor.holds(corners) {
     wide_columns.upper < columns.size

@@ -151,9 +151,9 @@ proof fn stage_frees_strips(
     part_is_freed(job, made, more, strip.cut_from.paper(), strip.paper(), direction)
   }
 
-  spec left = unfinished(strips)
+  spec remaining = unfinished(strips)
   prove every one in copies {
-    is_held(one, left) or is_freed(job, paper_of(one), made + more, left)
+    is_held(one, remaining) or is_freed(job, paper_of(one), made + more, remaining)
   } by {
     if not is_held(one, pieces) {
       piece_stays_whole(job, made, more, paper_of(one))

@@ -23,25 +23,29 @@ proof fn splits_are_mixes(job: Job, count: Int) {
   prove every x in 0..=width {
     job.best_grid(x, height) + job.best_grid(width - x - job.gaps.horizontal, height) <= count
   } by {
-    cut = x + job.gaps.horizontal
-    best_grids_agree(job, x, height, cut, room.height)
-    best_grids_agree(job, width - cut, height, room.width - cut, room.height)  // The right part.
+    split = x + job.gaps.horizontal
+    best_grids_agree(job, x, height, split, room.height)
+
+    // The right part.
+    best_grids_agree(job, width - split, height, room.width - split, room.height)
     runs_are_a_mix(
       count,
       room.width,
       column_of(first, room.height),
       column_of(second, room.height),
-      cut,
+      split,
     )
   }
 
   prove every y in 0..=height {
     job.best_grid(width, y) + job.best_grid(width, height - y - job.gaps.vertical) <= count
   } by {
-    cut = y + job.gaps.vertical
-    best_grids_agree(job, width, y, room.width, cut)                           // The upper part.
-    best_grids_agree(job, width, height - cut, room.width, room.height - cut)  // The lower part.
-    runs_are_a_mix(count, room.height, row_of(first, room.width), row_of(second, room.width), cut)
+    split = y + job.gaps.vertical
+    best_grids_agree(job, width, y, room.width, split)  // The upper part.
+
+    // The lower part.
+    best_grids_agree(job, width, height - split, room.width, room.height - split)
+    runs_are_a_mix(count, room.height, row_of(first, room.width), row_of(second, room.width), split)
   }
 }
 
@@ -61,13 +65,13 @@ spec fn best_run(length: Int, a: Part, b: Part) -> Int {
   max(length / a.length * a.worth, length / b.length * b.worth)
 }
 
-proof fn runs_are_a_mix(worth: Int, line: Span, a: Part, b: Part, cut: Int) {
-  require no_mix_beats(worth, line, a, b), 0 <= cut <= line
-  claim best_run(cut, a, b) + best_run(line - cut, a, b) <= worth
+proof fn runs_are_a_mix(worth: Int, line: Span, a: Part, b: Part, split: Int) {
+  require no_mix_beats(worth, line, a, b), 0 <= split <= line
+  claim best_run(split, a, b) + best_run(line - split, a, b) <= worth
 
-  rest = line - cut
-  prove mix_is_within(worth, line, a, b, cut / a.length + rest / a.length, 0)
-  prove mix_is_within(worth, line, a, b, cut / a.length, rest / b.length)
-  prove mix_is_within(worth, line, a, b, rest / a.length, cut / b.length)
-  prove mix_is_within(worth, line, a, b, 0, cut / b.length + rest / b.length)
+  rest = line - split
+  prove mix_is_within(worth, line, a, b, split / a.length + rest / a.length, 0)
+  prove mix_is_within(worth, line, a, b, split / a.length, rest / b.length)
+  prove mix_is_within(worth, line, a, b, rest / a.length, split / b.length)
+  prove mix_is_within(worth, line, a, b, 0, split / b.length + rest / b.length)
 }
