@@ -5,18 +5,15 @@
 
 part proofs/cuts, proofs/lanes
 
+import ./edges { Edges }
 import ./guillotine {
   Lane, Paper, are_among, are_locked, are_sorted, can_be_guillotined, can_be_made, free_the_copies,
   least_width, paper_of, pieces_after,
 }
-import ./job { Arrangement, Cut, Direction, Gaps, Job, Length, Placement, max_length }
-
-data Extent { low: Length, high: Length }
-
-data Outline { xs: Extent, ys: Extent }
+import ./job { Arrangement, Cut, Direction, Gaps, Job, Placement, max_length }
 
 // A part of the sheet that holds copies.
-data Piece { outline: Outline, cut_from: Outline, copies: List<Placement> }
+data Piece { edges: Edges, cut_from: Edges, copies: List<Placement> }
 
 // Returns none if the copies can't be guillotined.
 pub fn cuts_for(job: Job, copies: [Placement]) -> List<Cut>? {
@@ -37,12 +34,8 @@ fn cuts_starting(first: Direction, job: Job, copies: [Placement]) -> List<Cut>? 
   claim (result is not none) == can_be_guillotined(copies, job.gaps)
   claim if result is some(list) { free_the_copies(list, job, copies) and are_sorted(list) }
 
-  sheet = Outline {
-    xs: Extent { low: 0, high: job.sheet.width },
-    ys: Extent { low: 0, high: job.sheet.height },
-  }
-
-  var pieces: List<Piece> = [Piece { outline: sheet, cut_from: sheet, copies }]
+  sheet = Edges { left: 0, right: job.sheet.width, top: 0, bottom: job.sheet.height }
+  var pieces: List<Piece> = [Piece { edges: sheet, cut_from: sheet, copies }]
   var cuts = List<Cut>(), stage = 1, direction = first
   while not pieces.is_empty() {
     invariant are_sound(pieces)
@@ -56,7 +49,7 @@ fn cuts_starting(first: Direction, job: Job, copies: [Placement]) -> List<Cut>? 
     strips = strips_of(pieces, direction, job.gaps)
 
     // The stage before left no lane that runs the other way, so such a piece is stuck for good.
-    if stage > 1 and strips.any(strip => strip.outline == strip.cut_from) {
+    if stage > 1 and strips.any(strip => strip.edges == strip.cut_from) {
       proof stuck_piece_is_locked(pieces, strips, direction, job.gaps)
       return none
     }
@@ -107,7 +100,7 @@ fn Piece.strips(self, direction: Direction, gaps: Gaps) -> List<Piece> {
 
     decreases copies.size - done
 
-    strip = first_strip(@outline, copies[done..], direction, gaps)
+    strip = first_strip(@edges, copies[done..], direction, gaps)
     done += strip.copies.size
     strips.push(strip)
   }
@@ -116,7 +109,7 @@ fn Piece.strips(self, direction: Direction, gaps: Gaps) -> List<Piece> {
 }
 
 // The copies are sorted by their low edges, and the strip takes them up to the first lane.
-fn first_strip(whole: Outline, copies: [Placement], direction: Direction, gaps: Gaps) -> Piece {
+fn first_strip(whole: Edges, copies: [Placement], direction: Direction, gaps: Gaps) -> Piece {
   proved require copies.size > 0 and every one in copies { whole.paper().contains(paper_of(one)) }
   proved require are_in_order(copies, direction)
   claim result.is_sound() and result.is_solid(direction, gaps)
@@ -140,8 +133,8 @@ fn first_strip(whole: Outline, copies: [Placement], direction: Direction, gaps: 
     count += 1
   }
 
-  outline = whole.narrowed(direction, Extent { low: low_edge(copies[0], direction), high })
-  Piece { outline, cut_from: whole, copies: copies[..count] }
+  edges = whole.with_sides(direction, low_edge(copies[0], direction), high)
+  Piece { edges, cut_from: whole, copies: copies[..count] }
 }
 
 // The cuts that free these strips, by position and then start.
@@ -164,14 +157,15 @@ fn cuts_around(strips: [Piece], stage: Int, direction: Direction) -> List<Cut> {
     invariant are_cuts_around(cuts, strips[..at], direction)
     invariant every cut in cuts { cut.stage == stage }
 
-    (sides, whole) = (strip.outline.across(direction), strip.cut_from.across(direction))
-    Extent { low: start, high: end } = strip.outline.along(direction)
-    if whole.low < sides.low {
-      cuts.push(Cut { stage, direction, position: sides.low, start, end })
+    (low, high) = strip.edges.sides(direction)
+    (whole_low, whole_high) = strip.cut_from.sides(direction)
+    (start, end) = strip.edges.sides(other_way(direction))
+    if whole_low < low {
+      cuts.push(Cut { stage, direction, position: low, start, end })
     }
 
-    if sides.high < whole.high {
-      cuts.push(Cut { stage, direction, position: sides.high, start, end })
+    if high < whole_high {
+      cuts.push(Cut { stage, direction, position: high, start, end })
     }
   }
 
@@ -182,21 +176,10 @@ fn cuts_around(strips: [Piece], stage: Int, direction: Direction) -> List<Cut> {
 
 // Whether the piece is exactly its copy.
 fn Piece.is_finished(self) -> Bool {
-  Outline { xs, ys } = @outline
-  @copies.all(one => {
-    (one.x, one.y, one.width, one.height) == (xs.low, ys.low, xs.high - xs.low, ys.high - ys.low)
-  })
-}
-
-// Where a cut in this direction can be placed, and how far it then runs.
-fn Outline.across(self, direction: Direction) -> Extent {
-  if direction == :vertical { @xs } else { @ys }
-}
-
-fn Outline.along(self, direction: Direction) -> Extent { @across(other_way(direction)) }
-
-fn Outline.narrowed(self, direction: Direction, sides: Extent) -> Outline {
-  if direction == :vertical { Outline { ..self, xs: sides } } else { Outline { ..self, ys: sides } }
+  Edges { left, right, top, bottom } = @edges
+  @copies.all(
+    one => (one.x, one.y, one.width, one.height) == (left, top, right - left, bottom - top)
+  )
 }
 
 // The positions of a copy's two edges that run in this direction.
@@ -205,7 +188,7 @@ fn low_edge(one: Placement, direction: Direction) -> Int {
 }
 
 fn high_edge(one: Placement, direction: Direction) -> Int {
-  proved require 0 <= paper_of(one).high(direction) <= max_length
+  proved require 0 <= paper_of(one).high(direction) <= 2 * max_length
 
   if direction == :vertical { one.x + one.width } else { one.y + one.height }
 }

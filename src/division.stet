@@ -3,15 +3,15 @@
 
 part proofs/division
 
+import ./edges { Edges }
 import ./guillotine { Lane, are_locked }
 import ./job { Gaps, Placement }
 import ./tiles { Rect, Span, total_area }
 
 // A way to divide one region: by a straight split, or by a pinwheel. Each distance is from the
 // region's top left corner.
-pub type Partition = vertical(Span) | horizontal(Span) | pinwheel(Hub)
-
-// The middle piece of a pinwheel. Each of its edges runs on to one side of the region.
+//
+// A pinwheel is given by its middle piece, the hub, each of whose edges runs on to one side.
 //
 //             left  right
 //          +----------+----+
@@ -19,7 +19,7 @@ pub type Partition = vertical(Span) | horizontal(Span) | pinwheel(Hub)
 //          |    | hub |    |
 //   bottom |    +-----+----+
 //          +----+----------+
-pub data Hub { left: Span, right: Span, top: Span, bottom: Span }
+pub type Partition = vertical(Span) | horizontal(Span) | pinwheel(Edges)
 
 pub fn Partition.fits(self, width: Int, height: Int) -> Bool {
   match self {

@@ -6,6 +6,7 @@ part pattern/filling, pattern/copies, pattern/mirroring, pattern/centering
 
 import ./cuts { cuts_for }
 import ./division { Division, Group, can_be_parted, is_tile_in }
+import ./edges { Edges }
 import ./guillotine { Lane, are_among, are_locked, can_be_guillotined, least_width, paper_of }
 import ./job {
   Arrangement, Cut, Direction, Gaps, Job, Length, Mirror, Placement, are_moved_by,

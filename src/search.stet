@@ -7,9 +7,8 @@ part proofs/search
 import ./axis { Axis, Detail }
 import ./bound { Scale, most_scales, passes_per_scale, upper_bound }
 import ./budget { Budget, Checkpoint }
-import ./division {
-  Division, Hub, Partition, can_be_parted, partitioning_takes_a_pass, passes_left,
-}
+import ./division { Division, Partition, can_be_parted, partitioning_takes_a_pass, passes_left }
+import ./edges { Edges }
 import ./tiles { Rect, Span, Tiles }
 
 const bytes_per_piece = 64
@@ -223,8 +222,8 @@ fn Table.record(edit self, i: Size, j: Size, choice: Choice) {
   (@counts[i][j], @blocks[i][j], @plans[i][j]) = (choice.count, choice.blocks, choice.plan)
 }
 
-// A height for one edge of a hub, and the copies in the two pieces that depend on it.
-data Edge { y: Size, count: Int }
+// A position for a hub's top, and the copies in the two pieces that depend on it.
+data HubTop { y: Size, count: Int }
 
 // A pinwheel's mirror image or half turn holds as many copies, so this only tries those that wind
 // one way, and whose hub is no nearer to the right side than to the left.
@@ -235,7 +234,7 @@ fn Table.try_pinwheels(edit self, i: Size, j: Size, edit budget: Budget<any Chec
   claim budget.has_terms_of(old budget)
 
   bound = @bound_of(i, j, edit budget)
-  var tops = List<Edge>()
+  var tops = List<HubTop>()
   for left in 1..i {
     invariant @is_up_to_date(i, j)
 
@@ -272,7 +271,7 @@ fn Table.better_pinwheel(
   j: Size,
   left: Size,
   right: Size,
-  edit tops: List<Edge>,  // Scratch space, which saves an allocation for each call.
+  edit tops: List<HubTop>,  // Scratch space, which saves an allocation for each call.
   edit budget: Budget<any Checkpoint>,
 ) -> Choice? {
   proved require @has_piece(i, j) and 0 < left < right < i
@@ -300,7 +299,7 @@ fn Table.better_pinwheel(
     count = top_left[y] + bottom_left[below[y]]
     if count <= most { continue }
     most = count
-    tops.push(Edge { y, count })
+    tops.push(HubTop { y, count })
   }
 
   var best = @counts[i][j], best_edges: (Size, Size)? = none
@@ -347,7 +346,7 @@ fn Table.partition_of(self, i: Size, j: Size) -> Partition? {
     :grid => none
     :vertical(x) => Partition.vertical(xs[x])
     :horizontal(y) => Partition.horizontal(ys[y])
-    :pinwheel(at) => Partition.pinwheel(Hub {
+    :pinwheel(at) => Partition.pinwheel(Edges {
       left: xs[at.left],
       right: xs[at.right],
       top: ys[at.top],

@@ -17,34 +17,24 @@ pub fn Pattern.centered(self) -> Pattern {
   @moved(across, down)
 }
 
-data Outline { left: Length, right: Length, top: Length, bottom: Length }
-
 // The smallest rectangle around all of the copies, or none if there aren't any.
-fn Pattern.outline(self) -> Outline? {
+fn Pattern.outline(self) -> Edges? {
   claim (result is none) == @blocks.is_empty()
-  claim if result is some(outline) { outline.is_around(@placements()) }
-  claim if result is some(outline) { outline.is_around_blocks(@job, @blocks) }
+  claim if result is some(outline) { is_around(outline, @placements()) }
+  claim if result is some(outline) { is_around_blocks(outline, @job, @blocks) }
 
   var outline = (try @blocks.first()).outline(@job)
-  for block in @blocks {
-    other = block.outline(@job)
-    outline = Outline {
-      left: min(outline.left, other.left),
-      right: max(outline.right, other.right),
-      top: min(outline.top, other.top),
-      bottom: max(outline.bottom, other.bottom),
-    }
-  }
+  for block in @blocks { outline = outline.joined(block.outline(@job)) }
 
   proof outline_is_around_copies(self, outline)
   outline
 }
 
-fn Block.outline(self, job: Job) -> Outline {
+fn Block.outline(self, job: Job) -> Edges {
   proved require @is_in(job, room_of(job)), @columns > 0, @rows > 0
 
   last = @copy_at(job, @columns - 1, @rows - 1)
-  Outline { left: @x, right: last.x + last.width, top: @y, bottom: last.y + last.height }
+  Edges { left: @x, right: last.x + last.width, top: @y, bottom: last.y + last.height }
 }
 
 // How far to move something that has these spaces before and after it, to even them out without
@@ -92,41 +82,41 @@ pub proof fn centering_again_changes_nothing(pattern: Pattern) {
 // Why the blocks give the copies' outline.
 
 // Whether every copy is inside the outline, and one touches each of its sides.
-spec fn Outline.is_around(self, copies: [Placement]) -> Bool {
+spec fn is_around(outline: Edges, copies: [Placement]) -> Bool {
   (every one in copies {
-    @left <= one.x
-      and one.x + one.width <= @right
-      and @top <= one.y
-      and one.y + one.height <= @bottom
+    outline.left <= one.x
+      and one.x + one.width <= outline.right
+      and outline.top <= one.y
+      and one.y + one.height <= outline.bottom
   })
-    and (any one in copies { one.x == @left })
-    and (any one in copies { one.x + one.width == @right })
-    and (any one in copies { one.y == @top })
-    and any one in copies { one.y + one.height == @bottom }
+    and (any one in copies { one.x == outline.left })
+    and (any one in copies { one.x + one.width == outline.right })
+    and (any one in copies { one.y == outline.top })
+    and any one in copies { one.y + one.height == outline.bottom }
 }
 
-spec fn Outline.is_around_blocks(self, job: Job, blocks: [Block]) -> Bool {
+spec fn is_around_blocks(outline: Edges, job: Job, blocks: [Block]) -> Bool {
   (across, down) = (job.gaps.horizontal, job.gaps.vertical)
   (every block in blocks {
-    @left <= block.x
-      and block.right(job) - across <= @right
-      and @top <= block.y
-      and block.bottom(job) - down <= @bottom
+    outline.left <= block.x
+      and block.right(job) - across <= outline.right
+      and outline.top <= block.y
+      and block.bottom(job) - down <= outline.bottom
   })
-    and (any block in blocks { block.x == @left })
-    and (any block in blocks { block.right(job) - across == @right })
-    and (any block in blocks { block.y == @top })
-    and any block in blocks { block.bottom(job) - down == @bottom }
+    and (any block in blocks { block.x == outline.left })
+    and (any block in blocks { block.right(job) - across == outline.right })
+    and (any block in blocks { block.y == outline.top })
+    and any block in blocks { block.bottom(job) - down == outline.bottom }
 }
 
 // A block's first and last copies touch all four of its sides.
-proof fn outline_is_around_copies(pattern: Pattern, outline: Outline) {
+proof fn outline_is_around_copies(pattern: Pattern, outline: Edges) {
   spec job = pattern.job
   spec copies = pattern.placements()
 
-  require outline.is_around_blocks(job, pattern.blocks)
+  require is_around_blocks(outline, job, pattern.blocks)
 
-  claim outline.is_around(copies)
+  claim is_around(outline, copies)
 
   copies_are_in_blocks(job, pattern.blocks)
   prove every at, block in pattern.blocks {

@@ -2,11 +2,7 @@
 
 part of cuts
 
-spec fn Outline.paper(self) -> Paper {
-  Paper { left: @xs.low, right: @xs.high, top: @ys.low, bottom: @ys.high }
-}
-
-spec fn Piece.paper(self) -> Paper { @outline.paper() }
+spec fn Piece.paper(self) -> Paper { @edges.paper() }
 
 spec fn Piece.is_sound(self) -> Bool {
   every one in @copies { @paper().contains(paper_of(one)) }
@@ -59,7 +55,7 @@ spec fn Piece.is_solid(self, direction: Direction, gaps: Gaps) -> Bool {
 }
 
 spec fn Piece.is_strip_of(self, whole: Piece, direction: Direction, gaps: Gaps) -> Bool {
-  @cut_from == whole.outline
+  @cut_from == whole.edges
     and is_slice(@paper(), whole.paper(), direction)
     and @is_solid(direction, gaps)
     and are_among(@copies, whole.copies)
@@ -108,10 +104,10 @@ proof fn solid_piece_is_locked(piece: Piece, gaps: Gaps) {
 proof fn stuck_piece_is_locked(pieces: [Piece], strips: [Piece], direction: Direction, gaps: Gaps) {
   require are_sound(pieces), are_left_by(other_way(direction), pieces, gaps)
   require are_strips_of(strips, pieces, direction, gaps)
-  require any strip in strips { strip.outline == strip.cut_from }
+  require any strip in strips { strip.edges == strip.cut_from }
   claim not can_all_be_guillotined(pieces, gaps)
 
-  if strips.first_where(strip => strip.outline == strip.cut_from) is some(strip)
+  if strips.first_where(strip => strip.edges == strip.cut_from) is some(strip)
       and pieces.first_where(piece => strip.is_strip_of(piece, direction, gaps)) is some(piece) {
     prove piece.is_solid(direction, gaps)
     solid_piece_is_locked(piece, gaps)
@@ -180,6 +176,6 @@ proof fn stage_shrinks_pieces(
   require are_strips_of(strips, pieces, direction, gaps),
     are_small_enough(pieces, stage),
     stage >= 1
-  require stage == 1 or every strip in strips { strip.outline != strip.cut_from }
+  require stage == 1 or every strip in strips { strip.edges != strip.cut_from }
   claim are_small_enough(strips, stage + 1)
 }

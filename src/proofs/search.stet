@@ -116,7 +116,7 @@ proof fn pinwheel_suits(
 
   spec xs = table.xs.positions
   spec ys = table.ys.positions
-  spec hub = Hub { left: xs[left], right: xs[right], top: ys[top], bottom: ys[bottom] }
+  spec hub = Edges { left: xs[left], right: xs[right], top: ys[top], bottom: ys[bottom] }
   claim is_sound(
     xs[i],
     ys[j],
