@@ -202,4 +202,4 @@ A program that imports the package can't build on that last proof. `stet add` re
 - The largest jobs finish in time with the default budget, all three ways, including the work that isn't charged. Centering them takes under a second, and so do trying the corner patterns and listing the cuts for 100,000 copies. The figures for time and memory under "The budget" were measured by hand.
 
 ## How it works
-A copy and its gaps make a tile (src/tiles.stet). The search cuts only at positions that sums of the tiles' sides can reach (src/axis.stet), and fills a table with the best split or five-block pinwheel for each size of piece (src/search.stet). For a guillotine it leaves out the pinwheels, and for two stages it only needs the best two grids (src/two_grids.stet). The cuts come from sorting each piece's copies and looking for lanes between them (src/cuts.stet). The best corner pattern comes from trying each length for its four grids, and working out their thickness (src/corners.stet). It's only worked out when the search ends short of the bound, or is about to go past the default budget (src/fallback.stet, src/budget.stet). The bound rescales the item to remove slack (src/bound.stet), and then counts marked diagonals (src/stripes.stet). The rules that the proofs refer to are in src/job.stet and src/guillotine.stet, and the longer proofs are in src/proofs/.
+A copy and its gaps make a tile (src/tiles.stet). The search cuts only at positions that sums of the tiles' sides can reach (src/axis.stet), and fills a table with the best split or five-block pinwheel for each size of piece (src/search.stet). For a guillotine it leaves out the pinwheels, and for two stages it only needs the best two grids (src/two_grids.stet). The cuts come from sorting each piece's copies and looking for lanes between them (src/cuts.stet). The best corner pattern comes from trying each length for its four grids, and working out their thickness (src/corners.stet). It's only worked out when the search ends short of the bound, or is about to go past the default budget (src/fallback.stet, src/budget.stet). The bound rescales the item to remove slack (src/bound.stet), and then counts marked diagonals (src/stripes.stet). The rules that the proofs refer to are in src/rules/, and the longer proofs are in src/proofs/.

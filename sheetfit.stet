@@ -10,6 +10,7 @@ import ./src/answer
 import ./src/budget
 import ./src/job
 import ./src/pattern
+import ./src/results
 import ./src/tiles
 
 // What a caller asks for.
@@ -23,13 +24,13 @@ pub type Job = job.Job
 
 // What it gets back.
 pub type Answer = answer.Answer
-pub type Placement = job.Placement
+pub type Placement = results.Placement
 pub type Block = pattern.Block
 pub type Span = tiles.Span  // The range of a block's fields.
 pub type Pattern = pattern.Pattern
-pub type Mirror = job.Mirror
-pub type Cut = job.Cut
-pub type Direction = job.Direction
+pub type Mirror = results.Mirror
+pub type Cut = results.Cut
+pub type Direction = results.Direction
 
 // A step of the search takes a nanosecond or two, or pays for about one byte of memory.
 pub type Steps = Int where it >= 0

@@ -4,8 +4,9 @@ import ./axis { Detail }
 import ./bound { job_bound, scales_for }
 import ./budget { Budget, Checkpoint, OutOfSteps, default_budget }
 import ./corner_rule { CornerRule, bound_covers_corners, wants_corners }
-import ./job { Arrangement, Job, Mirror }
+import ./job { Arrangement, Job }
 import ./pattern { Pattern, fill, keep_better, plain_grid }
+import ./results { Mirror }
 import ./search { Table }
 import ./tiles { room_of, tiles_of }
 import ./two_grids { two_grids }

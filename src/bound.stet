@@ -7,8 +7,9 @@
 
 part proofs/bound
 
-import ./job { Arrangement, Job, Placement, max_length }
+import ./job { Arrangement, Job, max_length }
 import ./mix { Part, best_mix, mix_is_within, no_mix_beats }
+import ./results { Placement }
 import ./stripes { Box, Layout, have_sides, is_packing, most_pieces }
 import ./tiles { Pitch, Span, Tiles, room_of, tiles_of }
 

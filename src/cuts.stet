@@ -6,11 +6,12 @@
 part proofs/cuts, proofs/lanes
 
 import ./edges { Edges }
-import ./guillotine {
+import ./job { Arrangement, Gaps, Job, max_length }
+import ./results { Cut, Direction, Placement }
+import ./rules/cutting {
   Lane, Paper, are_among, are_locked, are_sorted, can_be_guillotined, can_be_made, free_the_copies,
   least_width, paper_of, pieces_after,
 }
-import ./job { Arrangement, Cut, Direction, Gaps, Job, Placement, max_length }
 
 // A part of the sheet that holds copies.
 data Piece { edges: Edges, cut_from: Edges, copies: List<Placement> }

@@ -4,8 +4,9 @@
 part proofs/division
 
 import ./edges { Edges }
-import ./guillotine { Lane, are_locked }
-import ./job { Gaps, Placement }
+import ./job { Gaps }
+import ./results { Placement }
+import ./rules/cutting { Lane, are_locked }
 import ./tiles { Rect, Span, total_area }
 
 // A way to divide one region: by a straight split, or by a pinwheel. Each distance is from the

@@ -1,7 +1,7 @@
 // A rectangle, given by the positions of its four edges.
 
-import ./guillotine { Paper }
-import ./job { Direction }
+import ./results { Direction }
+import ./rules/cutting { Paper }
 import ./tiles { Span }
 
 pub data Edges { left: Span, right: Span, top: Span, bottom: Span }

@@ -7,10 +7,13 @@ part pattern/filling, pattern/copies, pattern/mirroring, pattern/centering
 import ./cuts { cuts_for }
 import ./division { Division, Group, can_be_parted, is_tile_in }
 import ./edges { Edges }
-import ./guillotine { Lane, are_among, are_locked, can_be_guillotined, least_width, paper_of }
 import ./job {
-  Arrangement, Cut, Direction, Gaps, Job, Length, Mirror, Placement, are_moved_by,
-  are_moved_together, evens_out, max_length,
+  Arrangement, Gaps, Job, Length, are_moved_by, are_moved_together, evens_out, max_length,
+}
+import ./results { Cut, Direction, Mirror, Placement }
+import ./rules/cutting {
+  Lane, are_among, are_locked, are_sorted, can_be_guillotined, free_the_copies, least_width,
+  paper_of,
 }
 import ./tiles { Rect, Span, room_of, tile_of, tiles_of }
 
@@ -47,8 +50,8 @@ pub fn keep_better(edit best: Pattern, take other: Pattern) {
 // be guillotined.
 pub fn Pattern.cuts(self) -> List<Cut>? {
   claim (result is not none) == @can_be_guillotined()
-  claim if result is some(list) { guillotine.free_the_copies(list, @job, @placements()) }
-  claim if result is some(list) { guillotine.are_sorted(list) }
+  claim if result is some(list) { free_the_copies(list, @job, @placements()) }
+  claim if result is some(list) { are_sorted(list) }
 
   cuts_for(@job, @copies())
 }

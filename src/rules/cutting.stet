@@ -1,6 +1,8 @@
-// The words that the claims use about lanes and cuts. None of the code calls these.
+// The words that the claims use for "Cuts" and "Guillotine jobs" in NOTES.md. The code that works
+// out the cuts is in src/cuts.stet.
 
-import ./job { Arrangement, Cut, Direction, Gaps, Job, Placement }
+import /src/job { Arrangement, Gaps, Job }
+import /src/results { Cut, Direction, Placement }
 
 // A piece of the sheet, or the part of it that a copy covers.
 pub spec data Paper { left: Int, right: Int, top: Int, bottom: Int }
@@ -50,9 +52,8 @@ pub spec fn are_among(some_copies: [Placement], copies: [Placement]) -> Bool {
   every one in some_copies { copies.has(one) }
 }
 
-// "Cuts" in NOTES.md, on which patterns have them. Lanes divide the copies, piece by piece, down to
-// single ones exactly if no group of them is locked: such a group would stay in one piece for good,
-// and any other piece has a lane.
+// Lanes divide the copies, piece by piece, down to single ones exactly if no group of them is
+// locked: such a group would stay in one piece for good, and any other piece has a lane.
 pub spec fn can_be_guillotined(copies: [Placement], gaps: Gaps) -> Bool {
   every group: Arrangement {
     if are_among(group.copies, copies) { not are_locked(group.copies, gaps) }
@@ -106,7 +107,7 @@ pub spec fn can_be_made(job: Job, cuts: [Cut]) -> Bool {
   }
 }
 
-// "Cuts" in NOTES.md, on what happens when they're made in order.
+// Whether the cuts can be made in order, pass through no copy, and leave each copy as a piece.
 pub spec fn free_the_copies(cuts: [Cut], job: Job, copies: [Placement]) -> Bool {
   can_be_made(job, cuts) and every one in copies {
     pieces_after(job, cuts).has(paper_of(one))
