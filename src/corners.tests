@@ -1,8 +1,9 @@
 import random
 import ./job { Gaps, Margins }
 import ./pattern { fill }
-import /tests/helpers { bare, expect_valid }
-import /tests/model { best_by_corners }
+import /tests/support/jobs { bare }
+import /tests/support/slow_counts { best_by_corners }
+import /tests/support/validity { expect_valid }
 
 // On jobs this small the search finishes, so fit would hide a corner pattern that was missed.
 test "the corner grids hold as many copies as trying every corner pattern does" (seed: u64) {

@@ -1,5 +1,7 @@
 import sheetfit { Gaps, Job, Margins, fit }
-import ./helpers { bare, best_grid, small_job }
+import ./support/jobs { bare, small_job }
+import ./support/slow_counts { best_grid }
+import ./support/slow_cuts { horizontal, vertical }
 
 test "a pattern that meets the bound is optimal" {
   answer = fit(bare(22, 16, 5, 3))

@@ -1,8 +1,8 @@
 // The budget limits memory too. No proof covers that, so it's measured here.
 
-import sheetfit { Cutting, Gaps, Job, fit }
+import sheetfit { Cutting, Job, fit }
 import sim
-import ./helpers { bare, small_job }
+import ./support/jobs { bare, small_job }
 
 // Returns the steps that a call paid, and all the bytes that it asked for, even if it freed them.
 fn steps_and_bytes(job: Job, budget: Int) -> (Int, Int) {

@@ -1,6 +1,10 @@
-import sheetfit { Cutting, Gaps, Job, Margins, Mirror, Pattern, Placement, fit }
-import ./helpers { bare, expect_valid, mixed_job, small_job }
-import ./knife { expect_cuts_free_the_copies, horizontal, slow_cuts, stages_of, vertical }
+import sheetfit { Cutting, Gaps, Job, Margins, Mirror, Pattern, fit }
+import ./support/jobs { bare, mixed_job, small_job }
+import ./support/slow_centering { slow_centered }
+import ./support/slow_cuts {
+  expect_cuts_free_the_copies, horizontal, slow_cuts, stages_of, vertical,
+}
+import ./support/validity { expect_valid }
 
 fn copy_corners(pattern: Pattern) -> List<(Int, Int)> {
   pattern.copies().map(one => (one.x, one.y))
@@ -100,30 +104,6 @@ test "too many copies to list are centered at once" {
 test "a copy that fills the sheet stays put, and an empty pattern stays empty" {
   expect copy_corners(fit(bare(30, 20, 30, 20)).pattern.centered()) == [(0, 0)]
   expect fit(bare(30, 20, 31, 20)).pattern.centered().blocks.is_empty()
-}
-
-// Tries every place inside the margins. A tie goes to the first, which has the odd unit after it.
-fn slow_centered(job: Job, copies: [Placement]) -> List<Placement> {
-  if copies.is_empty() { return [] }
-
-  (sheet, margins) = (job.sheet, job.margins)
-  xs = copies.flat_map(one => [one.x, one.x + one.width])
-  ys = copies.flat_map(one => [one.y, one.y + one.height])
-  across = best_shift(xs, sheet.width, margins.left, margins.right)
-  down = best_shift(ys, sheet.height, margins.top, margins.bottom)
-  copies.map(one => Placement { ..one, x: one.x + across, y: one.y + down })
-}
-
-fn best_shift(edges: [Int], length: Int, margin_before: Int, margin_after: Int) -> Int {
-  (low, high) = (edges.min() else never, edges.max() else never)
-  var allowed = List<Int>()
-  for shift in -length..=length {
-    if low + shift >= margin_before and high + shift <= length - margin_after {
-      allowed.push(shift)
-    }
-  }
-
-  allowed.min_by(shift => ((low + shift) - (length - high - shift)).abs()) else never
 }
 
 test "a pattern and its mirror images move to the best place that the margins allow" (seed: u64) {

@@ -1,8 +1,10 @@
 // Long strips, on boards where the default budget runs out before the search finds a pinwheel.
 
 import sheetfit { Gaps, Job, Margins, default_budget, fit }
-import ./helpers { bare, expect_valid, strip_job }
-import ./model { best_by_bundles }
+import ./support/jobs { bare, strip_job }
+import ./support/slow_counts { best_by_bundles }
+import ./support/slow_cuts { horizontal, vertical }
+import ./support/validity { expect_valid }
 
 test "long strips fill the board as four bundles do" {
   (job, count) = each(

@@ -1,5 +1,7 @@
 import sheetfit { Dimensions, Gaps, Job, Length, Margins, Side, fit }
-import ./helpers { bare, expect_valid, small_job }
+import ./support/jobs { bare, small_job }
+import ./support/slow_cuts { horizontal, vertical }
+import ./support/validity { expect_valid }
 
 test "any job that the types allow gets an answer" (job: Job, budget: u16) {
   answer = fit(job, budget)

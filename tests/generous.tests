@@ -2,8 +2,8 @@
 
 import sheetfit { Gaps, Job, Margins, default_budget, fit }
 import sim
-import ./helpers { bare, mixed_job, strip_job }
-import ./model { best_by_bundles }
+import ./support/jobs { bare, mixed_job, strip_job }
+import ./support/slow_counts { best_by_bundles }
 
 // The smaller budget comes first, since a search that went on with the largest would take minutes.
 test "a larger budget costs no more where a corner pattern is optimal" {

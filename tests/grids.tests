@@ -1,8 +1,10 @@
 import sheetfit { Gaps, Job, Margins, Placement, fit }
 import sim
 import tasks
-import ./helpers { bare, best_grid, expect_valid, grid, small_job }
-import ./model { best_by_one_split }
+import ./support/jobs { bare, small_job }
+import ./support/slow_counts { best_by_one_split, best_grid, grid }
+import ./support/slow_cuts { horizontal, vertical }
+import ./support/validity { expect_valid }
 
 test "a gap is needed between copies, and not beside a margin" {
   job = Job {

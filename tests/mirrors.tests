@@ -1,5 +1,6 @@
 import sheetfit { Job, Margins, Mirror, Pattern, Placement, fit }
-import ./helpers { bare, expect_valid, small_job }
+import ./support/jobs { bare, small_job }
+import ./support/validity { expect_valid }
 
 fn sorted_copies(copies: [Placement]) -> List<Placement> { copies.sorted_by(one => (one.y, one.x)) }
 

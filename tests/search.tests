@@ -1,7 +1,8 @@
 import random
 import sheetfit { Gaps, Job, Margins, default_budget, fit }
-import ./helpers { bare, best_grid, expect_valid, small_job }
-import ./model { best_by_partitions }
+import ./support/jobs { bare, small_job }
+import ./support/slow_counts { best_by_partitions, best_grid }
+import ./support/validity { expect_valid }
 
 // The second leaves out the corner patterns, which could make up for what the search missed.
 const ample_budgets = [default_budget, default_budget - 1]

@@ -1,7 +1,28 @@
 // Slow searches that try every pattern of some kind. They share no code with the package.
 
 import sheetfit { Job, Margins, Placement }
-import ./helpers { are_apart, best_grid }
+import ./validity { are_apart }
+
+// Counts the better plain grid by laying its copies down one at a time.
+pub fn best_grid(job: Job) -> Int {
+  upright = grid(job, job.item.width, job.item.height)
+  if job.may_turn { max(upright, grid(job, job.item.height, job.item.width)) } else { upright }
+}
+
+pub fn grid(job: Job, width: Int, height: Int) -> Int {
+  var count = 0, y: Int = job.margins.top
+  while y + height <= job.sheet.height - job.margins.bottom {
+    var x: Int = job.margins.left
+    while x + width <= job.sheet.width - job.margins.right {
+      count += 1
+      x += width + job.gaps.horizontal
+    }
+
+    y += height + job.gaps.vertical
+  }
+
+  count
+}
 
 // The most copies in two plain grids, side by side or one below the other. Each grid is kept to its
 // side of the split by a wider margin.
@@ -64,7 +85,7 @@ fn position_pairs(start: Int, end: Int, length: Int) -> List<(Int, Int)> {
 }
 
 // A grid's copies, and the rectangle around them.
-data Bundle { count: Int, outline: Placement }
+data CornerGrid { count: Int, footprint: Placement }
 
 // The most copies in a plain grid at each corner, upright and turned by turns.
 pub fn best_by_corners(job: Job) -> Int {
@@ -72,15 +93,17 @@ pub fn best_by_corners(job: Job) -> Int {
 }
 
 // The most copies that the remaining corners can add, going clockwise from the top left.
-fn best_from_corner(job: Job, placed: [Bundle], is_turned: Bool) -> Int {
+fn best_from_corner(job: Job, placed: [CornerGrid], is_turned: Bool) -> Int {
   if placed.size == 4 { return 0 }
 
   var most = 0
-  for bundle in bundles(job, is_turned, placed.size is 1 | 2, placed.size >= 2) {
-    is_clear = bundle.count == 0
-      or placed.all(other => other.count == 0 or are_apart(job.gaps, bundle.outline, other.outline))
+  for next in grids_in_corner(job, is_turned, placed.size is 1 | 2, placed.size >= 2) {
+    is_clear = next.count == 0
+      or placed.all(
+        other => other.count == 0 or are_apart(job.gaps, next.footprint, other.footprint)
+      )
     if is_clear {
-      most = max(most, bundle.count + best_from_corner(job, placed + [bundle], not is_turned))
+      most = max(most, next.count + best_from_corner(job, placed + [next], not is_turned))
     }
   }
 
@@ -88,12 +111,12 @@ fn best_from_corner(job: Job, placed: [Bundle], is_turned: Bool) -> Int {
 }
 
 // Each grid that fits in one corner, after an empty one.
-fn bundles(job: Job, is_turned: Bool, at_right: Bool, at_bottom: Bool) -> List<Bundle> {
+fn grids_in_corner(job: Job, is_turned: Bool, at_right: Bool, at_bottom: Bool) -> List<CornerGrid> {
   (sheet, item, margins, gaps) = (job.sheet, job.item, job.margins, job.gaps)
   (across, down) = if is_turned { (item.height, item.width) } else { (item.width, item.height) }
   (right, bottom) = (sheet.width - margins.right, sheet.height - margins.bottom)
   nowhere = Placement { x: 0, y: 0, width: 0, height: 0, is_turned }
-  var found: List<Bundle> = [Bundle { count: 0, outline: nowhere }]
+  var found: List<CornerGrid> = [CornerGrid { count: 0, footprint: nowhere }]
   for columns in 1..=sheet.width {
     for rows in 1..=sheet.height {
       width = columns * across + (columns - 1) * gaps.horizontal
@@ -102,8 +125,8 @@ fn bundles(job: Job, is_turned: Bool, at_right: Bool, at_bottom: Bool) -> List<B
 
       x = if at_right { right - width } else { margins.left }
       y = if at_bottom { bottom - height } else { margins.top }
-      outline = Placement { x, y, width, height, is_turned }
-      found.push(Bundle { count: columns * rows, outline })
+      footprint = Placement { x, y, width, height, is_turned }
+      found.push(CornerGrid { count: columns * rows, footprint })
     }
   }
 

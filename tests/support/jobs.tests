@@ -1,7 +1,7 @@
-// Small jobs to generate, and the package's rules written out again from the spec's words.
+// The jobs that the tests share.
 
 import random
-import sheetfit { Dimensions, Gaps, Job, Margins, Pattern, Placement }
+import sheetfit { Dimensions, Gaps, Job, Margins }
 
 pub fn bare(width: Int, height: Int, item_width: Int, item_height: Int) -> Job {
   Job {
@@ -56,44 +56,4 @@ pub fn strip_job(seed: u64, thinnest: Int, thickest: Int) -> Job {
     },
     gaps: Gaps { horizontal: rng.below(2), vertical: rng.below(2) },
   }
-}
-
-pub fn expect_valid(job: Job, pattern: Pattern) {
-  copies = pattern.copies()
-  expect copies.size == pattern.count()
-  for at, one in copies {
-    expect job.may_turn or not one.is_turned
-    as_given = if one.is_turned { (one.height, one.width) } else { (one.width, one.height) }
-    expect as_given == (job.item.width, job.item.height)
-    expect one.x >= job.margins.left and job.sheet.width - one.x - one.width >= job.margins.right
-    expect one.y >= job.margins.top and job.sheet.height - one.y - one.height >= job.margins.bottom
-    expect copies[..at].all(other => are_apart(job.gaps, one, other))
-  }
-}
-
-pub fn are_apart(gaps: Gaps, a: Placement, b: Placement) -> Bool {
-  across = max(a.x, b.x) - min(a.x + a.width, b.x + b.width)
-  down = max(a.y, b.y) - min(a.y + a.height, b.y + b.height)
-  across >= gaps.horizontal or down >= gaps.vertical
-}
-
-// Counts the better plain grid by laying its copies down one at a time.
-pub fn best_grid(job: Job) -> Int {
-  upright = grid(job, job.item.width, job.item.height)
-  if job.may_turn { max(upright, grid(job, job.item.height, job.item.width)) } else { upright }
-}
-
-pub fn grid(job: Job, width: Int, height: Int) -> Int {
-  var count = 0, y: Int = job.margins.top
-  while y + height <= job.sheet.height - job.margins.bottom {
-    var x: Int = job.margins.left
-    while x + width <= job.sheet.width - job.margins.right {
-      count += 1
-      x += width + job.gaps.horizontal
-    }
-
-    y += height + job.gaps.vertical
-  }
-
-  count
 }

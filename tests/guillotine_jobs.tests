@@ -1,9 +1,10 @@
-// Jobs that say how they'll be cut.
+// The patterns that guillotine and two-stage jobs get.
 
 import sheetfit { Answer, Cutting, Gaps, Job, Margins, default_budget, fit }
-import ./helpers { bare, best_grid, expect_valid, mixed_job, small_job }
-import ./knife { expect_cuts_free_the_copies, stages_of }
-import ./model { best_by_partitions, best_by_strips }
+import ./support/jobs { bare, mixed_job, small_job }
+import ./support/slow_counts { best_by_partitions, best_by_strips, best_grid }
+import ./support/slow_cuts { expect_cuts_free_the_copies, horizontal, stages_of, vertical }
+import ./support/validity { expect_valid }
 
 const labels = Job { ..bare(210, 297, 44, 27), margins: Margins.all(5), gaps: Gaps.both(2) }
 

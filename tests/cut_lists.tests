@@ -1,8 +1,13 @@
+// The list of cuts that a pattern gives, whatever its job.
+
 import random
 import sheetfit { Cut, Gaps, Job, Margins, Placement, fit }
 import /src/cuts { cuts_for }
-import ./helpers { are_apart, bare, mixed_job, small_job }
-import ./knife { expect_cuts_free_the_copies, horizontal, slow_cuts, stages_of, vertical }
+import ./support/jobs { bare, mixed_job, small_job }
+import ./support/slow_cuts {
+  expect_cuts_free_the_copies, horizontal, slow_cuts, stages_of, vertical,
+}
+import ./support/validity { are_apart }
 
 fn cuts_of(job: Job) -> List<Cut> { fit(job).pattern.cuts() else panic("there's no list") }
 
