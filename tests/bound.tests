@@ -1,16 +1,15 @@
 import sheetfit { Gaps, Job, Margins, fit }
-import ./support/jobs { bare, small_job }
+import ./support/jobs { bare, small_job, solved_pallet, unsolved_pallet }
 import ./support/slow_counts { best_grid }
-import ./support/slow_cuts { horizontal, vertical }
 
 test "a pattern that meets the bound is optimal" {
-  answer = fit(bare(22, 16, 5, 3))
+  answer = fit(solved_pallet)
   expect answer.upper_bound == 23 and answer.shortfall() == 0 and answer.is_optimal()
 }
 
 // Lins, Lins and Morabito fit 53 here, with L-shaped pieces that no pinwheel can make.
 test "a pattern that another kind of arrangement beats isn't called optimal" {
-  answer = fit(bare(43, 26, 7, 3))
+  answer = fit(unsolved_pallet)
   expect answer.pattern.count() == 52 and answer.upper_bound == 53
   expect answer.shortfall() == 1 and not answer.is_optimal() and not answer.ran_out
 }

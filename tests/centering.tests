@@ -1,5 +1,5 @@
 import sheetfit { Cutting, Gaps, Job, Margins, Mirror, Pattern, fit }
-import ./support/jobs { bare, mixed_job, small_job }
+import ./support/jobs { bare, exact_fit, labels, mixed_job, six_copies, small_job, too_wide }
 import ./support/slow_centering { slow_centered }
 import ./support/slow_cuts {
   expect_cuts_free_the_copies, horizontal, slow_cuts, stages_of, vertical,
@@ -34,8 +34,7 @@ test "blocks move together, in a mirror image too" {
 }
 
 test "an odd unit of space goes below, and the cuts are worked out afresh" {
-  job = Job { ..bare(100, 50, 30, 20), gaps: Gaps { horizontal: 2, vertical: 3 }, may_turn: false }
-  pattern = fit(job).pattern
+  pattern = fit(six_copies).pattern
   centered = pattern.centered()
   expect centered.count() == 6 and copy_corners(centered)[0] == (3, 3)
   expect centered.cuts()
@@ -51,16 +50,16 @@ test "a centered pinwheel still has no list of cuts" {
 }
 
 const cards = Job { ..bare(320, 450, 90, 50), gaps: Gaps.both(4), may_turn: false }
+const offset_cards = Job { ..cards, margins: Margins { ..Margins.all(5), left: 12 } }
 
 test "the middle is the sheet's, even with uneven margins" {
-  pattern = fit(Job { ..cards, margins: Margins { ..Margins.all(5), left: 12 } }).pattern
+  pattern = fit(offset_cards).pattern
   expect pattern.count() == 24 and copy_corners(pattern)[0] == (12, 5)
   expect copy_corners(pattern.centered())[0] == (21, 11)
 }
 
 test "mirroring can move a centered pattern off center, and centering brings it back" {
-  centered =
-    fit(Job { ..cards, margins: Margins { ..Margins.all(5), left: 12 } }).pattern.centered()
+  centered = fit(offset_cards).pattern.centered()
   image = centered.mirrored(:left_right)
   expect block_corners(centered) == [(21, 11)] and block_corners(image) == [(28, 11)]
   expect block_corners(image.centered()) == [(21, 11)]
@@ -81,13 +80,7 @@ test "a margin that's in the way stops the outline" {
 }
 
 test "a centered two-stage pattern still takes two stages" {
-  pattern = fit(Job {
-    ..bare(210, 297, 44, 27),
-    margins: Margins.all(5),
-    gaps: Gaps.both(2),
-    cutting: :two_stages,
-  }).pattern
-
+  pattern = fit(Job { ..labels, cutting: :two_stages }).pattern
   expect pattern.count() == 39 and block_corners(pattern) == [(5, 5), (51, 5)]
   expect block_corners(pattern.centered()) == [(10, 11), (56, 11)]
   expect pattern.centered().cuts() is some(cuts) and cuts.size == 90 and stages_of(cuts) == 2
@@ -102,8 +95,8 @@ test "too many copies to list are centered at once" {
 }
 
 test "a copy that fills the sheet stays put, and an empty pattern stays empty" {
-  expect copy_corners(fit(bare(30, 20, 30, 20)).pattern.centered()) == [(0, 0)]
-  expect fit(bare(30, 20, 31, 20)).pattern.centered().blocks.is_empty()
+  expect copy_corners(fit(exact_fit).pattern.centered()) == [(0, 0)]
+  expect fit(too_wide).pattern.centered().blocks.is_empty()
 }
 
 test "a pattern and its mirror images move to the best place that the margins allow" (seed: u64) {

@@ -1,14 +1,13 @@
 // Long strips, on boards where the default budget runs out before the search finds a pinwheel.
 
 import sheetfit { Gaps, Job, Margins, default_budget, fit }
-import ./support/jobs { bare, strip_job }
+import ./support/jobs { bare, long_strips, strip_job, thin_strips }
 import ./support/slow_counts { best_by_bundles }
-import ./support/slow_cuts { horizontal, vertical }
 import ./support/validity { expect_valid }
 
 test "long strips fill the board as four bundles do" {
   (job, count) = each(
-    (bare(2440, 2440, 1296, 8), 572),
+    (long_strips, 572),
     (bare(2440, 2440, 1400, 10), 416),
     (bare(2800, 2070, 1422, 7), 576),
     (bare(2070, 2800, 1422, 7), 576),
@@ -78,7 +77,7 @@ test "thin strips get their bundles, however many copies fit" {
   (job, count) = each(
     (bare(5200, 5200, 2700, 2), 5000),
     (bare(2600, 2600, 1350, 1), 5000),
-    (bare(2601, 2601, 1350, 1), 5004),
+    (thin_strips, 5004),
     (Job { ..bare(2621, 2621, 1350, 1), margins: Margins.all(10) }, 5004),
     (bare(6000, 3210, 1700, 2), 5620),
     (Job { ..bare(6000, 3210, 1650, 1), margins: Margins.all(10), gaps: Gaps.both(1) }, 5759),
@@ -101,17 +100,16 @@ test "5,000 squares are within the limit, and 5,001 aren't" {
 }
 
 test "bundles need a free job that allows turning, and the default budget" {
-  job = bare(2601, 2601, 1350, 1)
-  below = fit(job, budget: 199_999_999)
+  below = fit(thin_strips, budget: 199_999_999)
   expect below.pattern.count() == 3852 and below.ran_out
-  expect fit(Job { ..job, cutting: :guillotine }).pattern.count() == 3852
-  expect fit(Job { ..job, cutting: :two_stages }).pattern.count() == 3852
-  expect fit(Job { ..job, may_turn: false }).pattern.count() == 2601
+  expect fit(Job { ..thin_strips, cutting: :guillotine }).pattern.count() == 3852
+  expect fit(Job { ..thin_strips, cutting: :two_stages }).pattern.count() == 3852
+  expect fit(Job { ..thin_strips, may_turn: false }).pattern.count() == 2601
 }
 
 test "bundles are tried from the default budget up, and cost no steps" {
-  job = bare(2440, 2440, 1296, 8)
-  (below, at, above) = (fit(job, default_budget - 1), fit(job), fit(job, default_budget + 1))
+  (below, at, above) =
+    (fit(long_strips, default_budget - 1), fit(long_strips), fit(long_strips, default_budget + 1))
   expect below.pattern.count() == 448 and below.ran_out
   expect at.pattern.count() == 572 and above.pattern.count() == 572
   expect below.steps == at.steps

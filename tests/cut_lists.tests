@@ -3,7 +3,10 @@
 import random
 import sheetfit { Cut, Gaps, Job, Margins, Placement, fit }
 import /src/cuts { cuts_for }
-import ./support/jobs { bare, mixed_job, small_job }
+import ./support/jobs {
+  bare, exact_fit, labels, long_strips, mixed_job, panels, six_copies, small_job, small_pinwheel,
+  tickets, too_wide,
+}
 import ./support/slow_cuts {
   expect_cuts_free_the_copies, horizontal, slow_cuts, stages_of, vertical,
 }
@@ -12,8 +15,7 @@ import ./support/validity { are_apart }
 fn cuts_of(job: Job) -> List<Cut> { fit(job).pattern.cuts() else panic("there's no list") }
 
 test "the first stage goes the way that takes fewer cuts, in a mirror image too" {
-  job = Job { ..bare(100, 50, 30, 20), gaps: Gaps { horizontal: 2, vertical: 3 }, may_turn: false }
-  pattern = fit(job).pattern
+  pattern = fit(six_copies).pattern
   xs = [30, 32, 62, 64, 94]
   expect pattern.count() == 6
   expect pattern.cuts()
@@ -44,7 +46,7 @@ test "margins are cut off, and a tie starts vertically" {
 }
 
 test "a stage's cuts are sorted by position, whichever piece they're in" {
-  pattern = fit(bare(5, 5, 3, 2), budget: 0).pattern
+  pattern = fit(small_pinwheel, budget: 0).pattern
   expect pattern.copies().map(one => (one.x, one.y, one.is_turned))
     == [(0, 0, false), (0, 2, false), (3, 0, true)]
   expect pattern.cuts() == [
@@ -56,31 +58,20 @@ test "a stage's cuts are sorted by position, whichever piece they're in" {
 }
 
 test "a pinwheel has no list of cuts" {
-  (job, count) = each(
-    (bare(5, 5, 3, 2), 4),
-    (Job { ..bare(210, 297, 44, 27), margins: Margins.all(5), gaps: Gaps.both(2) }, 41),
-    (bare(2440, 2440, 1296, 8), 572),
-  )
-
+  (job, count) = each((small_pinwheel, 4), (labels, 41), (long_strips, 572))
   pattern = fit(job).pattern
   expect pattern.count() == count and pattern.cuts() is none
 }
 
 test "an empty strip that's narrower than the gap isn't a lane" {
-  pattern = fit(Job {
-    ..bare(320, 450, 107, 51),
-    margins: Margins { ..Margins.all(5), top: 10 },
-    gaps: Gaps { horizontal: 4, vertical: 3 },
-  }).pattern
-
+  pattern = fit(tickets).pattern
   expect pattern.copies().all(one => one.y + one.height <= 117 or one.y >= 118)
   expect pattern.count() == 20 and pattern.cuts() is none
 }
 
 test "a free pattern may be cut in three stages" {
-  job = bare(7000, 10_000, 614, 218)
-  cuts = cuts_of(job)
-  expect fit(job).pattern.count() == 521 and cuts.size == 537
+  cuts = cuts_of(panels)
+  expect fit(panels).pattern.count() == 521 and cuts.size == 537
   expect cuts[..3] == [218, 3288, 6994].map(x => vertical(1, x, 0, 10_000))
   expect [1, 2, 3].map(stage => cuts.count(cut => cut.stage == stage)) == [3, 84, 450]
 }
@@ -94,8 +85,7 @@ test "a hundred thousand copies get their cuts" {
 }
 
 test "a copy that fills the sheet needs no cuts, and nor does an empty pattern" {
-  (job, count) =
-    each((bare(30, 20, 30, 20), 1), (Job { ..bare(30, 20, 31, 20), margins: Margins.all(1) }, 0))
+  (job, count) = each((exact_fit, 1), (Job { ..too_wide, margins: Margins.all(1) }, 0))
   expect fit(job).pattern.count() == count and cuts_of(job).is_empty()
 }
 

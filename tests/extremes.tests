@@ -1,6 +1,5 @@
 import sheetfit { Dimensions, Gaps, Job, Length, Margins, Side, fit }
-import ./support/jobs { bare, small_job }
-import ./support/slow_cuts { horizontal, vertical }
+import ./support/jobs { bare, small_job, unsolved_pallet }
 import ./support/validity { expect_valid }
 
 test "any job that the types allow gets an answer" (job: Job, budget: u16) {
@@ -48,7 +47,7 @@ test "a finer unit gives the same count" (seed: u64) {
 }
 
 test "the largest budget is as good as no limit" {
-  expect not fit(bare(43, 26, 7, 3), budget: Int.max_value()).ran_out
+  expect not fit(unsolved_pallet, budget: Int.max_value()).ran_out
 }
 
 test "a caller can check a length before using it" {

@@ -1,8 +1,8 @@
 // Budgets above the default, which should only be spent where that could gain a copy.
 
-import sheetfit { Gaps, Job, Margins, default_budget, fit }
+import sheetfit { default_budget, fit }
 import sim
-import ./support/jobs { bare, mixed_job, strip_job }
+import ./support/jobs { bare, battens, labels, mixed_job, strip_job, thin_strips }
 import ./support/slow_counts { best_by_bundles }
 
 // The smaller budget comes first, since a search that went on with the largest would take minutes.
@@ -11,7 +11,7 @@ test "a larger budget costs no more where a corner pattern is optimal" {
     (bare(2440, 2440, 1300, 2), 2280),
     (bare(2440, 1220, 700, 1), 4160),
     (bare(3000, 3000, 1600, 3), 1864),
-    (bare(2601, 2601, 1350, 1), 5004),
+    (thin_strips, 5004),
   )
 
   usual = fit(job)
@@ -33,19 +33,17 @@ test "where four bundles meet the bound, a larger budget changes nothing" (seed:
 
 // Its best corner pattern holds 299. A search that started again would need more than this budget.
 test "the search goes on past the default where no corner pattern is optimal" {
-  job = bare(4500, 1220, 516, 35)
-  usual = fit(job)
+  usual = fit(battens)
   expect usual.pattern.count() == 299 and usual.upper_bound == 300 and usual.ran_out
 
-  answer = fit(job, budget: 300_000_000)
+  answer = fit(battens, budget: 300_000_000)
   expect answer.pattern.count() == 300 and answer.is_optimal()
   expect answer.steps > default_budget
 }
 
 // A corner pattern holds 41 too, but its grids would be at the margins.
 test "a corner pattern that ties doesn't replace what the search found" {
-  job = Job { ..bare(210, 297, 44, 27), margins: Margins.all(5), gaps: Gaps.both(2) }
-  blocks = fit(job, each(default_budget, Int.max_value())).pattern.blocks
+  blocks = fit(labels, each(default_budget, Int.max_value())).pattern.blocks
   expect blocks.map(block => (block.x, block.y, block.columns, block.rows, block.is_turned))
     == [(5, 5, 2, 5, true), (63, 5, 3, 8, false), (51, 247, 5, 1, true), (5, 235, 1, 2, false)]
 }

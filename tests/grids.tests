@@ -1,9 +1,8 @@
 import sheetfit { Gaps, Job, Margins, Placement, fit }
 import sim
 import tasks
-import ./support/jobs { bare, small_job }
+import ./support/jobs { bare, six_copies, small_job }
 import ./support/slow_counts { best_by_one_split, best_grid, grid }
-import ./support/slow_cuts { horizontal, vertical }
 import ./support/validity { expect_valid }
 
 test "a gap is needed between copies, and not beside a margin" {
@@ -116,12 +115,6 @@ test "a block gives a copy from a pattern that's too large to list" {
   job = Job { ..bare(1_000_000_000, 1_000_000_000, 1, 1), gaps: Gaps { horizontal: 2 } }
   expect fit(job).pattern.copy_at(0, 333_333_333, 999_999_999)
     == Placement { x: 999_999_999, y: 999_999_999, width: 1, height: 1, is_turned: false }
-}
-
-const six_copies = Job {
-  ..bare(100, 50, 30, 20),
-  gaps: Gaps { horizontal: 2, vertical: 3 },
-  may_turn: false,
 }
 
 test "a pattern and its mirror image each give their own copy" {

@@ -1,12 +1,12 @@
 // The patterns that guillotine and two-stage jobs get.
 
-import sheetfit { Answer, Cutting, Gaps, Job, Margins, default_budget, fit }
-import ./support/jobs { bare, mixed_job, small_job }
+import sheetfit { Answer, Cutting, Job, default_budget, fit }
+import ./support/jobs {
+  bare, labels, long_strips, mixed_job, panels, six_copies, small_job, small_pinwheel, tickets,
+}
 import ./support/slow_counts { best_by_partitions, best_by_strips, best_grid }
-import ./support/slow_cuts { expect_cuts_free_the_copies, horizontal, stages_of, vertical }
+import ./support/slow_cuts { expect_cuts_free_the_copies, stages_of }
 import ./support/validity { expect_valid }
-
-const labels = Job { ..bare(210, 297, 44, 27), margins: Margins.all(5), gaps: Gaps.both(2) }
 
 fn fit_for(cutting: Cutting, job: Job, budget: Int = default_budget) -> Answer {
   fit(Job { ..job, cutting }, budget)
@@ -27,8 +27,7 @@ fn stages_to_cut(answer: Answer) -> Int {
 test "a job is free unless it says otherwise" { expect labels.cutting == :free }
 
 test "two stages give up what a third, a pinwheel or a corner pattern would gain" {
-  (job, count) =
-    each((labels, 39), (bare(7000, 10_000, 614, 218), 516), (bare(2440, 2440, 1296, 8), 448))
+  (job, count) = each((labels, 39), (panels, 516), (long_strips, 448))
   answer = fit_for(:two_stages, job)
   expect answer.pattern.count() == count and stages_to_cut(answer) == 2
   expect not answer.is_optimal() and not answer.ran_out
@@ -56,19 +55,13 @@ test "a guillotine's best pattern needn't be called optimal" {
 }
 
 test "a guillotine gets no pinwheel or corner pattern" {
-  cards = Job {
-    ..bare(320, 450, 107, 51),
-    margins: Margins { ..Margins.all(5), top: 10 },
-    gaps: Gaps { horizontal: 4, vertical: 3 },
-  }
-
-  (job, count) = each((bare(5, 5, 3, 2), 3), (cards, 19), (bare(2440, 2440, 1296, 8), 448))
+  (job, count) = each((small_pinwheel, 3), (tickets, 19), (long_strips, 448))
   answer = fit_for(:guillotine, job)
   expect answer.pattern.count() == count and stages_to_cut(answer) == 2
 }
 
 test "the README's three copies are the best for a guillotine, and take four cuts" {
-  answer = fit_for(:guillotine, bare(5, 5, 3, 2))
+  answer = fit_for(:guillotine, small_pinwheel)
   cuts = answer.pattern.cuts() else never
   expect answer.pattern.count() == 3 and not answer.ran_out
   expect cuts.map(cut => (cut.stage, cut.direction, cut.position, cut.start, cut.end)) == [
@@ -80,7 +73,7 @@ test "the README's three copies are the best for a guillotine, and take four cut
 }
 
 test "a guillotine's pattern is optimal if it meets the bound" {
-  answer = fit_for(:guillotine, bare(7000, 10_000, 614, 218))
+  answer = fit_for(:guillotine, panels)
   expect answer.pattern.count() == 521 and answer.is_optimal() and stages_to_cut(answer) > 2
 }
 
@@ -122,7 +115,6 @@ test "the bound is the same however a job is cut, and a plain grid wins a tie" (
 }
 
 test "a plain grid has the same cuts however its job is cut" {
-  job = Job { ..bare(100, 50, 30, 20), gaps: Gaps { horizontal: 2, vertical: 3 }, may_turn: false }
-  pattern = fit_for(each(Cutting.all), job).pattern
-  expect pattern.count() == 6 and pattern.cuts() == fit(job).pattern.cuts()
+  pattern = fit_for(each(Cutting.all), six_copies).pattern
+  expect pattern.count() == 6 and pattern.cuts() == fit(six_copies).pattern.cuts()
 }

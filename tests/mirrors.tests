@@ -1,5 +1,5 @@
 import sheetfit { Job, Margins, Mirror, Pattern, Placement, fit }
-import ./support/jobs { bare, small_job }
+import ./support/jobs { bare, small_job, too_wide }
 import ./support/validity { expect_valid }
 
 fn sorted_copies(copies: [Placement]) -> List<Placement> { copies.sorted_by(one => (one.y, one.x)) }
@@ -54,7 +54,7 @@ test "a grid of squares is mirrored into each of the other corners" {
 }
 
 test "an empty pattern still has three mirror images, each with an empty list of cuts" {
-  images = fit(bare(30, 20, 31, 20)).mirror_images()
+  images = fit(too_wide).mirror_images()
   expect images.size == 3
   for image in images {
     expect image.blocks.is_empty() and image.cuts() is some(cuts) and cuts.is_empty()

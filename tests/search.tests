@@ -1,6 +1,8 @@
 import random
-import sheetfit { Gaps, Job, Margins, default_budget, fit }
-import ./support/jobs { bare, small_job }
+import sheetfit { default_budget, fit }
+import ./support/jobs {
+  bare, battens, labels, panels, small_job, small_pinwheel, solved_pallet, unsolved_pallet,
+}
 import ./support/slow_counts { best_by_partitions, best_grid }
 import ./support/validity { expect_valid }
 
@@ -59,20 +61,20 @@ test "a sheet that's too large to search still gets an answer" {
 }
 
 test "a sheet on its side may get another count when the search runs out" {
-  (standing, lying) = (fit(bare(1220, 4500, 35, 516)), fit(bare(4500, 1220, 516, 35)))
+  (standing, lying) = (fit(bare(1220, 4500, 35, 516)), fit(battens))
   expect standing.pattern.count() == 300 and standing.is_optimal()
   expect lying.pattern.count() == 299 and lying.ran_out
 }
 
 test "four copies wind around a hole" {
-  expect fit(bare(5, 5, 3, 2)).pattern.copies().map(one => (one.x, one.y, one.is_turned))
+  expect fit(small_pinwheel).pattern.copies().map(one => (one.x, one.y, one.is_turned))
     == [(0, 0, false), (3, 0, true), (2, 3, false), (0, 2, true)]
 }
 
 // These are the counts in the papers on pallet loading.
 test "well-known pallets get their well-known counts" {
   (job, count) = each(
-    (bare(22, 16, 5, 3), 23),
+    (solved_pallet, 23),
     (bare(86, 82, 15, 11), 42),
     (bare(57, 44, 12, 5), 41),
     (bare(87, 47, 7, 6), 97),
@@ -94,7 +96,7 @@ test "a hundred copies take a small part of the default budget" {
 
 // The best corner pattern has only 520, so it's the search that meets the bound.
 test "the search stops once its count meets the bound" {
-  answer = fit(bare(7000, 10_000, 614, 218))
+  answer = fit(panels)
   expect answer.pattern.count() == 521 and answer.is_optimal()
   expect answer.steps < 20_000_000
 }
@@ -121,13 +123,12 @@ test "the full search finds what the rough one misses" {
 }
 
 test "the README's sheet holds 41 labels, where a plain grid holds 36" {
-  job = Job { ..bare(210, 297, 44, 27), margins: Margins.all(5), gaps: Gaps.both(2) }
-  answer = fit(job)
-  expect best_grid(job) == 36 and answer.pattern.count() == 41 and answer.upper_bound == 41
+  answer = fit(labels)
+  expect best_grid(labels) == 36 and answer.pattern.count() == 41 and answer.upper_bound == 41
 }
 
 test "the steps that a search reports are just enough to finish it" {
-  job = bare(43, 26, 7, 3)
-  steps = fit(job).steps
-  expect not fit(job, budget: steps).ran_out and fit(job, budget: steps - 1).ran_out
+  steps = fit(unsolved_pallet).steps
+  expect not fit(unsolved_pallet, budget: steps).ran_out
+  expect fit(unsolved_pallet, budget: steps - 1).ran_out
 }
