@@ -1,3 +1,5 @@
+// The upper bound, and when a pattern is called optimal.
+
 import sheetfit { Gaps, Job, Margins, fit }
 import ./support/jobs { bare, small_job, solved_pallet, unsolved_pallet }
 import ./support/slow_counts { best_grid }

@@ -1,3 +1,5 @@
+// Moving a pattern to the middle of its sheet.
+
 import sheetfit { Cutting, Gaps, Job, Margins, Mirror, Pattern, fit }
 import ./support/jobs { bare, exact_fit, labels, mixed_job, six_copies, small_job, too_wide }
 import ./support/slow_centering { slow_centered }

@@ -1,7 +1,9 @@
-// Long strips, on boards where the default budget runs out before the search finds a pinwheel.
+// Which jobs get a corner pattern. Most of these are long strips, on boards where the default
+// budget runs out before the search finds a pinwheel.
 
 import sheetfit { Gaps, Job, Margins, default_budget, fit }
-import ./support/jobs { bare, long_strips, strip_job, thin_strips }
+import sim
+import ./support/jobs { bare, labels, long_strips, mixed_job, strip_job, thin_strips }
 import ./support/slow_counts { best_by_bundles }
 import ./support/validity { expect_valid }
 
@@ -115,7 +117,7 @@ test "bundles are tried from the default budget up, and cost no steps" {
   expect below.steps == at.steps
 }
 
-// Trying each corner pattern would take years, though the bound is low.
+// Trying each corner pattern would take years.
 test "a long sheet that no copy fits on is answered at once" {
   most = 1_000_000_000
   expect fit(each(bare(most, 1, 3, 2), bare(1, most, 3, 2))).is_optimal()
@@ -149,4 +151,22 @@ test "no pinwheel of four bundles beats the answer" (seed: u64) {
 test "no pinwheel of four bundles beats the answer, however thin the strips" (seed: u64) {
   job = strip_job(seed, 1, 1)
   expect fit(job).pattern.count() >= best_by_bundles(job)
+}
+
+// A corner pattern holds 41 too, but its grids would be at the margins.
+test "a corner pattern that ties doesn't replace what the search found" {
+  blocks = fit(labels, each(default_budget, Int.max_value())).pattern.blocks
+  expect blocks.map(block => (block.x, block.y, block.columns, block.rows, block.is_turned))
+    == [(5, 5, 2, 5, true), (63, 5, 3, 8, false), (51, 247, 5, 1, true), (5, 235, 1, 2, false)]
+}
+
+// Working out a corner pattern allocates, and a budget below the default never does that work.
+test "a job that the search solves doesn't wait for the corner patterns" (seed: u64) {
+  job = mixed_job(seed)
+  if not fit(job, default_budget - 1).is_optimal() { return }
+
+  bytes = [default_budget - 1, default_budget, Int.max_value()].map(
+    budget => sim.bytes_allocated(() => { _ = fit(job, budget) })
+  )
+  expect bytes[1] == bytes[0] and bytes[2] == bytes[0]
 }

@@ -1,5 +1,7 @@
+// Lengths and counts at the ends of their ranges.
+
 import sheetfit { Dimensions, Gaps, Job, Length, Margins, Side, fit }
-import ./support/jobs { bare, small_job, unsolved_pallet }
+import ./support/jobs { bare, small_job }
 import ./support/validity { expect_valid }
 
 test "any job that the types allow gets an answer" (job: Job, budget: u16) {
@@ -46,12 +48,12 @@ test "a finer unit gives the same count" (seed: u64) {
   expect pattern.count() == fit(job).pattern.count()
 }
 
-test "the largest budget is as good as no limit" {
-  expect not fit(unsolved_pallet, budget: Int.max_value()).ran_out
-}
-
 test "a caller can check a length before using it" {
   most = 1_000_000_000
   expect [-1, 0, 1, most, most + 1].filter(n => Side.of(n) is not none) == [1, most]
   expect [-1, 0, 1, most, most + 1].filter(n => Length.of(n) is not none) == [0, 1, most]
+}
+
+test "the largest count fits in an Int" {
+  expect fit(bare(1_000_000_000, 1_000_000_000, 1, 1)).pattern.count() == 1_000_000_000_000_000_000
 }

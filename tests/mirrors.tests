@@ -1,3 +1,5 @@
+// A pattern's mirror images.
+
 import sheetfit { Job, Margins, Mirror, Pattern, Placement, fit }
 import ./support/jobs { bare, small_job, too_wide }
 import ./support/validity { expect_valid }
