@@ -1,8 +1,8 @@
 // The words that the claims use for "Cuts" and "Guillotine jobs" in NOTES.md. The code that works
 // out the cuts is in src/cuts.stet.
 
-import /src/job { Arrangement, Gaps, Job }
-import /src/results { Cut, Direction, Placement }
+import ../job { Arrangement, Gaps, Job }
+import ../results { Cut, Direction, Placement }
 
 // A piece of the sheet, or the part of it that a copy covers.
 pub spec data Paper { left: Int, right: Int, top: Int, bottom: Int }
