@@ -170,6 +170,13 @@ fn cuts_around(strips: [Piece], stage: Int, direction: Direction) -> List<Cut> {
     }
   }
 
+  // Two cuts that start at the same point are in the same piece, so they end at the same point too.
+  prove every a in cuts {
+    every b in cuts {
+      if a.position == b.position and a.start == b.start { a == b }
+    }
+  }
+
   cuts.sort_by(cut => (cut.position, cut.start))
   cuts.dedup()  // Both sides of a lane that has no width are the same cut.
   cuts
