@@ -115,6 +115,10 @@ fn in_time<T: Owned>(task: Str, limit: Duration, work: fn() -> T) -> T {
 
 data BrokenPromise { problem: Text }
 
+BrokenPromise is Shown {
+  fn text(self) -> Text { @problem }
+}
+
 fn check(holds: Bool, problem: Str) {
   if not holds { fail BrokenPromise { problem } }
 }
