@@ -48,7 +48,11 @@ pub fn CornerRule.new(job: Job, limit: Int, upper_bound: Int) -> CornerRule {
 pub CornerRule is Checkpoint {
   steps = default_budget
 
-  fn stops_search(edit self) -> Bool { @applies and @pattern().count() >= @upper_bound }
+  fn stops_search(edit self) -> Bool {
+    claim result == @will_stop()
+
+    @applies and @pattern().count() >= @upper_bound
+  }
 
   spec fn will_stop(self) -> Bool {
     @applies and best_corner_pattern(@job).size() >= @upper_bound
