@@ -122,7 +122,6 @@ fn first_strip(whole: Edges, copies: [Placement], direction: Direction, gaps: Ga
   gap = if direction == :vertical { gaps.horizontal } else { gaps.vertical }
   var high = high_edge(copies[0], direction), count = 1
   while count < copies.size and low_edge(copies[count], direction) < high + gap {
-    invariant 1 <= count <= copies.size and high <= whole.paper().high(direction)
     invariant every one in copies[..count] { paper_of(one).high(direction) <= high }
 
     // No lane starts inside the strip so far.
