@@ -10,7 +10,9 @@ trap 'rm -rf "$project"' EXIT
 cd "$project"
 stet new user tool empty
 cd user
-stet add "$package" local/sheetfit
+
+# These run beside large.stet, so they give way to the jobs that it times.
+nice -n 19 stet add "$package" local/sheetfit
 cat > src/main.stet <<'END'
 import local/sheetfit { Dimensions, Job, fit }
 
@@ -19,4 +21,4 @@ fn main() {
   Console.print("{fit(job).pattern.count()}")
 }
 END
-test "$(stet run)" = 4
+test "$(nice -n 19 stet run)" = 4
